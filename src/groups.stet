@@ -1,0 +1,74 @@
+// Splits a bulletin into its groups, and keeps track of which have been understood.
+
+// Why a group has no part in the forecast.
+pub type Reason =
+  // It isn't a wind, visibility, weather or cloud group, or it's garbled.
+  | unknown
+  // It contradicts an earlier group of its section, or is a ninth weather group or cloud layer.
+  | conflicting
+  // It's in a section whose marker or time is garbled, or that's outside the valid period.
+  | bad_section
+  // It comes before the forecast, as a feed's heading does.
+  | heading
+  // It's free text at the end of the forecast.
+  | remark
+  // It comes after the forecast, and may be another airport's.
+  | after_end
+
+// A group that wasn't understood. Its offset and size count bytes of the bulletin.
+pub data Unread { offset: Size, size: Size, reason: Reason }
+
+pub data Span { start: Size, end: Size } where start < end
+
+// Feeds pad their bulletins with control characters, so those count as space.
+fn is_blank(byte: u8) -> Bool { byte <= ' ' }
+
+// Finds the groups. The = that ends a forecast is one of its own, even with no space before it.
+pub fn split(bulletin: [u8]) -> List<Span> {
+  claim every span in result { span.end <= bulletin.size }
+
+  var spans = List<Span>(), start: Size = 0
+  for at, byte in bulletin {
+    if is_blank(byte) or byte == '=' {
+      if start < at { spans.push(Span { start, end: at }) }
+      if byte == '=' { spans.push(Span { start: at, end: at + 1 }) }
+      start = at + 1
+    }
+  }
+
+  if start < bulletin.size { spans.push(Span { start, end: bulletin.size }) }
+  spans
+}
+
+// Every group starts out as unknown, so one that a reader overlooks is reported and not lost.
+pub type Verdicts { reasons: List<Reason?> }
+
+pub fn Verdicts.new(count: Size) -> Verdicts { Verdicts { reasons: List.filled(count, :unknown) } }
+
+pub fn Verdicts.size(self) -> Size { @reasons.size }
+
+// Records that the groups from `start` up to `end` were understood.
+pub fn Verdicts.accept(edit self, start: Int, end: Int) {
+  require 0 <= start, end <= @size()
+
+  for index in start..end { @reasons[index] = none }
+}
+
+// Records why the groups from `start` up to `end` weren't.
+pub fn Verdicts.reject(edit self, start: Int, end: Int, reason: Reason) {
+  require 0 <= start, end <= @size()
+
+  for index in start..end { @reasons[index] = reason }
+}
+
+pub fn Verdicts.unread(self, spans: [Span]) -> List<Unread> {
+  require spans.size == @size()
+
+  var unread = List<Unread>()
+  for index, span in spans {
+    reason = @reasons[index] else continue
+    unread.push(Unread { offset: span.start, size: span.end - span.start, reason })
+  }
+
+  unread
+}
