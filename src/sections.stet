@@ -1,0 +1,168 @@
+// Reads the body of a forecast, which is its opening conditions and the sections that change them.
+
+import ./calendar { Period, Window, is_digits, looks_like_period }
+import ./conditions { Elements }
+import ./groups { Verdicts }
+import ./visibility { Visibility }
+
+pub type Kind =
+  // The conditions that the forecast opens with.
+  | initial
+  // FM: a lasting change of everything.
+  | from
+  // BECMG: a lasting change of the named elements, some time during the period.
+  | becoming
+  // TEMPO or INTER: spells that come and go during the period.
+  | temporary
+  // PROB30 or PROB40 by itself: something that may happen during the period.
+  | chance
+
+pub data Section {
+  kind: Kind,
+  // As it's written. That of an initial or from section runs to the end of the forecast.
+  period: Period,
+  // The number after PROB, if there is one.
+  percent: u8? = none,
+  elements: Elements = Elements {},
+}
+
+// Reads the groups from `start` to the end of `words`.
+pub fn read_sections(
+  words: [[u8]],
+  start: Size,
+  valid: Period,
+  edit verdicts: Verdicts,
+) -> List<Section> {
+  require start <= words.size <= verdicts.size()
+
+  var end = next_marker(words, start)
+  opening = read_elements(words[..end], start, edit verdicts)
+  var sections: List<Section> = [Section { kind: :initial, period: valid, elements: opening }]
+  while end < words.size {
+    marker = end
+    first_element = marker_end(words, marker)
+    end = next_marker(words, first_element)
+
+    // With no time to put them at, a section's groups are left out along with its marker.
+    // Otherwise a passing storm would be read as part of the section before it.
+    section = parse_marker(words[marker..first_element], valid) else {
+      verdicts.reject(marker, end, :bad_section)
+      continue
+    }
+
+    verdicts.accept(marker, first_element)
+    elements = read_elements(words[..end], first_element, edit verdicts)
+    sections.push(Section { ..section, elements })
+  }
+
+  sections
+}
+
+// Reads one section's groups, from `start` to the end of `words`.
+fn read_elements(words: [[u8]], start: Size, edit verdicts: Verdicts) -> Elements {
+  require words.size <= verdicts.size()
+
+  var elements = Elements {}, next = start
+  while next < words.size {
+    at = next
+    (named, size) = parse_element(words[at..])
+    next = at + size
+    more = named else continue
+    if elements.add(more) {
+      verdicts.accept(at, next)
+    } else if more.wind is none {
+      verdicts.reject(at, next, :conflicting)
+    } else {
+      // Wind comes first in a section, so a second one begins a section whose marker was lost.
+      verdicts.reject(at, words.size, :bad_section)
+      break
+    }
+  }
+
+  elements
+}
+
+// Returns what the first of these groups names, and how many of them that takes.
+fn parse_element(words: [[u8]]) -> (Elements?, Size) {
+  require not words.is_empty()
+  claim 1 <= result.1 <= words.size
+
+  if words.size >= 2 and Visibility.parse_pair(words[0], words[1]) is some(visibility) {
+    return (Elements { visibility }, 2)
+  }
+
+  (Elements.parse(words[0]), 1)
+}
+
+// Whether a section starts here, even one that can't be read. A period that follows no keyword
+// shows that the keyword was garbled.
+pub fn is_marker(word: [u8]) -> Bool {
+  word.starts_with("PROB") or is_change_keyword(word) or looks_like_period(word)
+}
+
+fn is_change_keyword(word: [u8]) -> Bool {
+  // Airports such as FMEE begin with FM too.
+  is_from = word == "FM" or (word.starts_with("FM") and word.any(c => c.is_digit()))
+  is_garbled_from = 7 <= word.size <= 8 and is_digits(word[word.size - 6..])
+
+  // Military forecasts put a note such as WND 27015KT AFT 0720 at the end of a section.
+  is_note = word == "WND"
+  is_from
+    or is_garbled_from
+    or is_note
+    or word.starts_with("BECMG")
+    or word.starts_with("TEMPO")
+    or word.starts_with("INTER")
+}
+
+fn next_marker(words: [[u8]], start: Size) -> Size {
+  require start <= words.size
+  claim start <= result <= words.size
+
+  for at in start..words.size {
+    if is_marker(words[at]) { return at }
+  }
+
+  words.size
+}
+
+// A marker is a probability, a keyword and a period, in that order, though it seldom has all three.
+fn marker_end(words: [[u8]], start: Size) -> Size {
+  require start < words.size
+  claim start < result <= words.size
+
+  var end = start + 1
+  if end < words.size and words[start].starts_with("PROB") and is_change_keyword(words[end]) {
+    end += 1
+  }
+
+  if end < words.size and looks_like_period(words[end]) { end + 1 } else { end }
+}
+
+// Returns the section that this marker opens, with no elements yet.
+fn parse_marker(marker: [[u8]], valid: Period) -> Section? {
+  match marker {
+    [word] => parse_from(word, valid)
+    ["BECMG", period] => during(:becoming, none, period, valid)
+    ["TEMPO" | "INTER", period] => during(:temporary, none, period, valid)
+    [odds, period] => during(:chance, try parse_percent(odds), period, valid)
+    [odds, "TEMPO" | "INTER", period] => during(:temporary, try parse_percent(odds), period, valid)
+    else => none
+  }
+}
+
+fn parse_from(word: [u8], valid: Period) -> Section? {
+  start = try Window.around(valid.start).read_time(try word.strip_prefix("FM"))
+  if not valid.start <= start < valid.end { return none }
+  Section { kind: :from, period: Period { start, end: valid.end } }
+}
+
+fn during(kind: Kind, percent: u8?, word: [u8], valid: Period) -> Section? {
+  period = try Window.around(valid.start).read_period(word)
+  if period.overlaps(valid) { Section { kind, period, percent } } else { none }
+}
+
+fn parse_percent(word: [u8]) -> u8? {
+  digits = try word.strip_prefix("PROB")
+  if digits.size == 2 { u8.of(try digits.parse_digits(10)) } else { none }
+}

@@ -1,0 +1,90 @@
+import ./groups { split }
+
+// 18:00 on 31 January 2027 to the end of 1 February.
+const valid = Period { start: 1_801_418_400, end: 1_801_526_400 }
+
+fn read_body(body: Str) -> (List<Section>, Text) {
+  spans = split(body)
+  var verdicts = Verdicts.new(spans.size)
+  words = spans.map(span => body.bytes[span.start..span.end])
+  sections = read_sections(words, 0, valid, edit verdicts)
+  unread = verdicts.unread(spans).map(group => {
+    "{body.bytes[group.offset..group.offset + group.size].utf8_lossy()}:{group.reason.name}"
+  })
+
+  (sections, unread.join(" "))
+}
+
+fn sections_of(body: Str) -> List<Section> { read_body(body).0 }
+fn unread_of(body: Str) -> Text { read_body(body).1 }
+
+// Gives each section's kind, and its period in minutes from the start of the forecast.
+fn outline(body: Str) -> List<(Kind, Int, Int, u8?)> {
+  sections_of(body).map(section => {
+    (start, end) = (section.period.start - valid.start, section.period.end - valid.start)
+    (section.kind, start / 60, end / 60, section.percent)
+  })
+}
+
+test "each marker opens a section" {
+  body = "9999 FM312130 8000 BECMG 3123/0101 7000 TEMPO 0100/0102 RA INTER 0101/0102 SN"
+    + " PROB30 0102/0103 FG PROB40 TEMPO 0122/0124 TS"
+  expect unread_of(body) == ""
+  expect outline(body) == [
+    (:initial, 0, 1800, none),
+    (:from, 210, 1800, none),
+    (:becoming, 300, 420, none),
+    (:temporary, 360, 480, none),
+    (:temporary, 420, 480, none),
+    (:chance, 480, 540, 30),
+    (:temporary, 1680, 1800, 40),
+  ]
+}
+
+test "a visibility may take two groups" {
+  expect sections_of("1 1/2SM")[0].elements.visibility?.meters == 2414
+  expect unread_of("1 1/2SM BR") == ""
+  expect unread_of("1 BR 2") == "1:unknown 2:unknown"
+}
+
+test "a stray group is reported, and the rest of its section is read" {
+  expect sections_of("27010KT XYZ 4000 2000 RA") == sections_of("27010KT 4000 RA")
+  expect unread_of("27010KT XYZ 4000 2000 RA") == "XYZ:unknown 2000:conflicting"
+}
+
+test "a section with a bad marker is left out whole, and the next is read" {
+  marker = each(
+    "TEMPO",
+    "TEMPO 01X0/0102",
+    "TEMPO 0104/0102",
+    "TEMPO0100/0102",
+    "0100/0102",
+    "TEMPO 3112/3118",
+    "BECMG 0200/0202",
+    "FM0100",
+    "FM 010000",
+    "FN010000",
+    "FM010060",
+    "FM311759",
+    "FM020000",
+    "PROB3X 0100/0102",
+    "PROB30",
+    "PROB30 BECMG 0100/0102",
+    "PROB30 FM010000",
+    "WND",
+  )
+  body = "9999 {marker} TSRA BKN010CB BECMG 0106/0108 BR"
+  expect sections_of(body) == sections_of("9999 BECMG 0106/0108 BR")
+  expect unread_of(body) == "{marker} TSRA BKN010CB".words().map(w => "{w}:bad_section").join(" ")
+}
+
+test "a garbled keyword doesn't make a passing storm last" {
+  expect sections_of("9999 TMPO 0100/0102 TSRA") == sections_of("9999")
+  expect unread_of("9999 TMPO 0100/0102 TSRA")
+    == "TMPO:unknown 0100/0102:bad_section TSRA:bad_section"
+}
+
+test "a second wind shows that a marker was lost" {
+  expect sections_of("27010KT FEW020 18020KT OVC005") == sections_of("27010KT FEW020")
+  expect unread_of("27010KT FEW020 18020KT OVC005") == "18020KT:bad_section OVC005:bad_section"
+}
