@@ -1,0 +1,104 @@
+// Reads the start of a forecast, such as TAF AMD KJFK 311730Z 3118/0124.
+
+import time { Date }
+import ./calendar { Period, UnixTime, Window, looks_like_period, read_valid_period }
+import ./groups { Verdicts }
+import ./sections { is_marker }
+
+pub data Header {
+  // The airport's four-character ICAO code.
+  station: Text,
+  // None if the bulletin has no issue time, or a garbled one.
+  issued: UnixTime?,
+  valid: Period,
+  is_amended: Bool,
+  is_corrected: Bool,
+}
+
+// Why a bulletin gives no forecast.
+pub type Problem =
+  | bad_arrival_date
+  | no_station
+  | no_valid_period
+  // The valid period runs backward, or has a day that doesn't fit the arrival date.
+  | bad_valid_period
+  // NIL: no forecast was issued for this airport.
+  | missing(Text)
+  // CNL: the airport's forecast for this period is withdrawn.
+  | canceled(Header)
+
+Problem is Shown {
+  fn text(self) -> Text {
+    match self {
+      :bad_arrival_date => "the arrival date isn't a real date"
+      :no_station => "the bulletin has no airport code before its times"
+      :no_valid_period => "the bulletin has no valid period, such as 3118/0124"
+      :bad_valid_period => "the valid period runs backward, or doesn't fit the arrival date"
+      :missing(station) => "no forecast was issued for {station}"
+      :canceled(header) => "the forecast for {header.station} is canceled"
+    }
+  }
+}
+
+// Returns the header, and the index of the first group after it.
+pub fn read_header(words: [[u8]], arrival: Date, edit verdicts: Verdicts) -> (Header, Size)
+    fails Problem {
+  require words.size <= verdicts.size()
+  claim if succeeds { result.0.valid.is_whole_hours() and result.1 <= words.size }
+
+  // A feed's own heading may come first, and may look like an airport and a time. So the header is
+  // found by its valid period, and read backward from there.
+  period_at =
+    words.find_where(word => is_marker(word) or word is "NIL" | "=") else fail :no_valid_period
+  is_missing = words[period_at] == "NIL"
+  if not is_missing and not looks_like_period(words[period_at]) { fail :no_valid_period }
+
+  var start = labels_start(words[..period_at]), issue_at: Size? = none
+  if start > 0 and words[start - 1].first() is some(c) and c.is_digit() {
+    issue_at = start - 1
+    start = labels_start(words[..start - 1])
+  }
+
+  if start == 0 { fail :no_station }
+  station = parse_station(words[start - 1]) else fail :no_station
+  start = labels_start(words[..start - 1])
+
+  var end = period_at + 1
+  while end < words.size and words[end] is "AMD" | "COR" { end += 1 }
+  if is_missing or (end < words.size and words[end] == "NIL") { fail :missing(station) }
+
+  valid = read_valid_period(words[period_at], arrival) else fail :bad_valid_period
+  verdicts.reject(0, start, :heading)
+  verdicts.accept(start, end)
+
+  var issued: UnixTime? = none
+  if issue_at is some(at) {
+    issued = Window.around(valid.start).read_time(words[at].strip_suffix("Z") else words[at])
+    if issued is none { verdicts.reject(at, at + 1, :unknown) }
+  }
+
+  header = Header {
+    station,
+    issued,
+    valid,
+    is_amended: words[start..end].any(word => word == "AMD"),
+    is_corrected: words[start..end].any(word => word == "COR"),
+  }
+
+  if end < words.size and words[end] == "CNL" { fail :canceled(header) }
+  (header, end)
+}
+
+// Returns where the run of labels at the end of these groups starts.
+fn labels_start(words: [[u8]]) -> Size {
+  claim result <= words.size
+
+  last_other =
+    words.find_last_where(word => word is not "TAF" | "AMD" | "COR" | "RTD") else return 0
+  last_other + 1
+}
+
+pub fn parse_station(word: [u8]) -> Text? {
+  is_code = word.size == 4 and word[0].is_letter() and word.all(c => c.is_letter() or c.is_digit())
+  if is_code { try word.utf8() } else { none }
+}
