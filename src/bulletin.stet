@@ -1,0 +1,64 @@
+// Reads a whole bulletin into its header, its sections and the groups that are left over.
+
+import time { Date }
+import ./calendar { is_digits }
+import ./groups { Unread, Verdicts, split }
+import ./header { Header, Problem, parse_station, read_header }
+import ./sections { Section, read_sections }
+
+pub data Bulletin { header: Header, sections: List<Section>, unread: List<Unread> }
+
+pub fn Bulletin.read(text: [u8], arrival: Date) -> Bulletin fails Problem {
+  claim if succeeds { result.header.valid.is_whole_hours() }
+
+  spans = split(text)
+  upper = text.upper_ascii()
+  words = spans.map(span => upper[span.start..span.end])
+  var verdicts = Verdicts.new(words.size)
+
+  (header, body_start) = read_header(words, arrival, edit verdicts)
+  body_end = find_body_end(words, body_start)
+  sections = read_sections(words[..body_end], body_start, header.valid, edit verdicts)
+  read_tail(words, body_end, edit verdicts)
+  Bulletin { header, sections, unread: verdicts.unread(spans) }
+}
+
+fn find_body_end(words: [[u8]], start: Size) -> Size {
+  require start <= words.size
+  claim start <= result <= words.size
+
+  for at in start..words.size {
+    if words[at] == "=" or starts_remarks(words[at]) or starts_forecast(words[at..]) { return at }
+  }
+
+  words.size
+}
+
+// Remarks have to be set aside, since a time in one, as in AMD NOT SKED AFT 0200, would read as a
+// visibility.
+fn starts_remarks(word: [u8]) -> Bool { word is "RMK" | "AMD" | "COR" | "LAST" | "METWATCH" }
+
+// Some feeds leave out the = between one airport's forecast and the next.
+fn starts_forecast(words: [[u8]]) -> Bool {
+  match words {
+    ["TAF", ..] => true
+    [station, issued, ..] => {
+      parse_station(station) is not none
+        and issued.size == 7
+        and issued[6] == 'Z'
+        and is_digits(issued[..6])
+    }
+    else => false
+  }
+}
+
+// Accounts for the groups from `start` on, which come after the last section.
+fn read_tail(words: [[u8]], start: Size, edit verdicts: Verdicts) {
+  require start <= words.size <= verdicts.size()
+
+  var end = start
+  while end < words.size and words[end] != "=" and not starts_forecast(words[end..]) { end += 1 }
+  verdicts.reject(start, end, :remark)
+  verdicts.reject(end, words.size, :after_end)
+  if end < words.size and words[end] == "=" { verdicts.accept(end, end + 1) }
+}

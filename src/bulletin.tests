@@ -1,0 +1,40 @@
+const arrival = Date { year: 2027, month: 1, day: 7 }
+const plain = "TAF KJFK 071730Z 0718/0824 27010KT P6SM SKC BECMG 0800/0802 BKN030"
+
+fn unread_of(text: [u8]) -> Text {
+  groups = Bulletin.read(text, arrival).unread.map(group => {
+    "{text[group.offset..group.offset + group.size].utf8_lossy()}:{group.reason.name}"
+  })
+
+  groups.join(" ")
+}
+
+test "case, line breaks and the closing = make no difference" {
+  text =
+    each(plain.lower_ascii(), plain.replace(" ", "\r\r\n  "), "{plain}=", "\u{1}{plain} =\u{3}")
+  expect Bulletin.read(text, arrival) == Bulletin.read(plain, arrival)
+  expect unread_of(text) == ""
+}
+
+test "remarks aren't read as weather" {
+  remarks = each("RMK FG 0200", "AMD NOT SKED AFT 0200", "LAST NO AMDS AFT 0720 NEXT 0804")
+  expect Bulletin.read("{plain} {remarks}=", arrival).sections
+    == Bulletin.read(plain, arrival).sections
+  expect unread_of("{plain} {remarks}=") == remarks.words().map(w => "{w}:remark").join(" ")
+}
+
+test "another airport's forecast isn't mixed in" {
+  other = "{each("", "TAF ")}KLGA 071730Z 0718/0824 9999 TEMPO 0720/0722 TSRA"
+  text = "{plain}{each("=", " ")}\n{other}"
+  expect Bulletin.read(text, arrival).sections == Bulletin.read(plain, arrival).sections
+  expect unread_of(text) == other.words().map(w => "{w}:after_end").join(" ")
+}
+
+test "positions count bytes, whether or not they're text" {
+  text = concat([plain, " é ", [0xff, 0xfe], " TX15/0814Z"])
+  expect Bulletin.read(text, arrival).unread == [
+    Unread { offset: 67, size: 2, reason: :unknown },
+    Unread { offset: 70, size: 2, reason: :unknown },
+    Unread { offset: 73, size: 10, reason: :unknown },
+  ]
+}
