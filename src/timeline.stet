@@ -1,0 +1,105 @@
+// Works out each hour's conditions from a forecast's sections.
+
+import ./calendar { Period, UnixTime, seconds_per_hour }
+import ./conditions { Conditions }
+import ./sections { Kind, Section }
+
+pub data Hour {
+  start: UnixTime,
+  // What holds at the top of the hour.
+  prevailing: Conditions,
+}
+
+pub fn hours(valid: Period, sections: [Section]) -> List<Hour> {
+  require valid.is_whole_hours()
+  claim result.size * 3600 == valid.end - valid.start
+  claim every index, hour in result { hour.start == valid.start + index * 3600 }
+
+  count = (valid.end - valid.start) / seconds_per_hour
+  List.filled_by(count, index => hour_at(sections, valid.start + index * seconds_per_hour))
+}
+
+fn hour_at(sections: [Section], start: UnixTime) -> Hour {
+  Hour { start, prevailing: prevailing_at(sections, start) }
+}
+
+pub type Element = wind | visibility | weather | sky
+
+// Each element comes from the latest lasting section that sets it.
+pub fn prevailing_at(sections: [Section], at: UnixTime) -> Conditions {
+  replaced = find_replaced(sections, at)
+  var prevailing = Conditions { wind: none, visibility: none, weather: [], sky: none }
+  if find_source(sections, replaced, at, :wind) is some(index) {
+    prevailing.wind = sections[index].elements.wind
+  }
+
+  if find_source(sections, replaced, at, :visibility) is some(index) {
+    prevailing.visibility = sections[index].elements.visibility
+  }
+
+  if find_source(sections, replaced, at, :weather) is some(index) {
+    prevailing.weather = sections[index].elements.weather else []
+  }
+
+  if find_source(sections, replaced, at, :sky) is some(index) {
+    prevailing.sky = sections[index].elements.sky
+  }
+
+  prevailing
+}
+
+// Says of each section whether a from section has replaced it by this time, which one does if it's
+// written later and starts later.
+fn find_replaced(sections: [Section], at: UnixTime) -> List<Bool> {
+  claim result.size == sections.size
+
+  var replaced = List.filled(sections.size, false), latest_from = Int.min_value()
+  for index, section in reverse sections {
+    replaced[index] = section.period.start < latest_from
+    if section.kind is :from and section.period.start <= at {
+      latest_from = max(latest_from, section.period.start)
+    }
+  }
+
+  replaced
+}
+
+// Returns the index of the section that an element's prevailing value comes from. Sections go by
+// their times, since they aren't always written in order. Of two that tie, the later one wins.
+fn find_source(sections: [Section], replaced: [Bool], at: UnixTime, element: Element) -> Size? {
+  require replaced.size == sections.size
+  claim if result is some(index) { index < sections.size }
+
+  var source: Size? = none, best = Int.min_value()
+  for index, section in sections {
+    if replaced[index] or not sets(section, element) or takes_effect(section) > at { continue }
+    if rank(section) >= best { (source, best) = (index, rank(section)) }
+  }
+
+  source
+}
+
+// Whether the section has a lasting say in this element.
+fn sets(section: Section, element: Element) -> Bool {
+  match section.kind {
+    :initial | :from => true
+    :temporary | :chance => false
+    :becoming => match element {
+      :wind => section.elements.wind is not none
+      :visibility => section.elements.visibility is not none
+      :weather => section.elements.weather is not none
+      :sky => section.elements.sky is not none
+    }
+  }
+}
+
+// A becoming section's change is only sure once its period is over.
+fn takes_effect(section: Section) -> UnixTime {
+  if section.kind is :becoming { section.period.end } else { section.period.start }
+}
+
+// Orders sections by when they take effect. A change that's complete just as a from section starts
+// is among the conditions that it replaces.
+fn rank(section: Section) -> Int {
+  Int(takes_effect(section)) * 2 + if section.kind is :from { 1 } else { 0 }
+}
