@@ -70,6 +70,46 @@ test "temporary conditions never prevail" {
     == runs([(6, "27010KT 9999")])
 }
 
+fn possible(body: Str) -> List<List<Conditions>> {
+  forecast(body).hours.map(hour => hour.possible.map(option => option.conditions))
+}
+
+test "a temporary section varies whatever prevails in each of its hours" {
+  before = conditions("27010KT 3000 SHRA")
+  after = conditions("VRB02KT 3000 SHRA")
+  expect possible(
+    "27010KT 9999 BECMG 3120/3121 8000 FM010000 VRB02KT 9999 TEMPO 3123/0101 3000 SHRA"
+  ) == [[], [], [before], [after], [], []]
+}
+
+test "a change is possible until it prevails" {
+  fog = conditions("27010KT 0500 FG")
+  expect possible("27010KT 9999 BECMG 3122/3124 0500 FG") == [[], [fog], [fog], [], [], []]
+}
+
+test "a from section ends a temporary one that's written before it" {
+  rain = conditions("9999 RA")
+  expect possible("9999 TEMPO 3122/0102 RA FM010000 8000") == [[], [rain], [rain], [], [], []]
+}
+
+test "a from section within an hour is possible in it, however short it is" {
+  expect possible("27010KT 9999 FM312215 0500 FG FM312245 8000 TEMPO 3122/3123 RA")[1]
+    == [conditions("0500 FG"), conditions("8000"), conditions("8000 RA")]
+}
+
+test "overlapping sections are separate possibilities" {
+  hour =
+    forecast("9999 TEMPO 3121/3123 RA PROB30 3121/3122 2000 PROB40 TEMPO 3120/0106 TS").hours[0]
+  expect hour.possible.map(
+    option => (option.section, option.kind, option.percent, option.conditions)
+  )
+    == [
+      (1, :temporary, none, conditions("9999 RA")),
+      (2, :chance, 30, conditions("2000")),
+      (3, :temporary, 40, conditions("9999 TS")),
+    ]
+}
+
 test "an arrival date that doesn't exist is refused" {
   (year, month, day) = each((2027, 2, 29), (2027, 0, 31), (2027, 13, 1), (Int.max_value(), 1, 31))
   expect decode("EGLL 3121/0103 CAVOK", Arrival { year, month, day }) fails :bad_arrival_date

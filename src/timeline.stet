@@ -4,10 +4,22 @@ import ./calendar { Period, UnixTime, seconds_per_hour }
 import ./conditions { Conditions }
 import ./sections { Kind, Section }
 
+// Conditions that may take the place of the prevailing ones for some of an hour.
+pub data Possible {
+  // The section that says so, as an index into the forecast's sections, and its kind and percent.
+  section: Size,
+  kind: Kind,
+  percent: u8?,
+  // Complete, with the prevailing value of each element that the section leaves as it is.
+  conditions: Conditions,
+}
+
 pub data Hour {
   start: UnixTime,
   // What holds at the top of the hour.
   prevailing: Conditions,
+  // In the bulletin's order.
+  possible: List<Possible>,
 }
 
 pub fn hours(valid: Period, sections: [Section]) -> List<Hour> {
@@ -20,7 +32,41 @@ pub fn hours(valid: Period, sections: [Section]) -> List<Hour> {
 }
 
 fn hour_at(sections: [Section], start: UnixTime) -> Hour {
-  Hour { start, prevailing: prevailing_at(sections, start) }
+  prevailing = prevailing_at(sections, start)
+  Hour { start, prevailing, possible: possible_in_hour(sections, start, prevailing) }
+}
+
+fn possible_in_hour(
+  sections: [Section],
+  start: UnixTime,
+  prevailing: Conditions,
+) -> List<Possible> {
+  replaced = find_replaced(sections, start)
+  var possible = List<Possible>(), base = prevailing
+  for index, section in sections {
+    if replaced[index] or not is_possible_in_hour(section, start) { continue }
+
+    // After a from section that starts within the hour, the sections under it vary its conditions.
+    if section.kind is :from { base = section.elements.alone() }
+    conditions = base.changed_by(section.elements)
+    possible.push(Possible {
+      section: index,
+      kind: section.kind,
+      percent: section.percent,
+      conditions,
+    })
+  }
+
+  possible
+}
+
+fn is_possible_in_hour(section: Section, start: UnixTime) -> Bool {
+  end = Int(start) + seconds_per_hour
+  match section.kind {
+    :initial => false
+    :from => start < section.period.start < end
+    :becoming | :temporary | :chance => section.period.start < end and start < section.period.end
+  }
 }
 
 pub type Element = wind | visibility | weather | sky
