@@ -1,0 +1,48 @@
+fn words(groups: Str) -> Text {
+  var elements = Elements {}
+  for group in groups.words() {
+    expect elements.add(Elements.parse(group) else panic("a real group"))
+  }
+
+  describe(elements)
+}
+
+test "wind" {
+  expect words("00000KT") == "calm"
+  expect words("VRB01KT") == "variable wind at 1 knot"
+  expect words("22015G25KT") == "wind from the southwest at 15 knots, gusting to 25"
+  expect words("{each("340", "360", "020")}10KT") == "wind from the north at 10 knots"
+  expect words("33010KT") == "wind from the northwest at 10 knots"
+  expect words("030P99KT") == "wind from the northeast at over 99 knots"
+  expect words("09070GP99KT") == "wind from the east at 70 knots, gusting to over 99"
+}
+
+test "visibility is in the bulletin's own unit" {
+  expect words("0800") == "visibility 800 m"
+  expect words("1500") == "visibility 1,500 m"
+  expect words("4000") == "visibility 4 km"
+  expect words("P6SM") == "visibility over 6 miles"
+  expect words("1SM") == "visibility 1 mile"
+  expect words("M1/4SM") == "visibility under 1/4 mile"
+  expect describe_miles(22) == "1 3/8 miles"
+}
+
+test "weather" {
+  expect words("-FZRA BR") == "light freezing rain, mist"
+  expect words("+TSRAGR") == "thunderstorm with heavy rain and hail"
+  expect words("-SHSN BLSN") == "light showers of snow, blowing snow"
+  expect words("VCTS VCSH BCFG") == "thunderstorm nearby, showers nearby, patches of fog"
+  expect words("+FC FC") == "tornado or waterspout, funnel cloud"
+  expect words("NSW") == "no significant weather"
+}
+
+test "cloud" {
+  expect words("FEW008 BKN025CB") == "a few clouds at 800 feet, broken thunderclouds at 2,500 feet"
+  expect words("OVC010TCU") == "overcast with towering cumulus clouds at 1,000 feet"
+  expect words("VV002") == "sky obscured above 200 feet"
+  expect words("VV///") == "sky obscured"
+  expect words("SKC") == "clear sky"
+}
+
+expect words("CAVOK") == "visibility over 10 km; no significant weather; no significant cloud"
+expect words("") == "no details"
