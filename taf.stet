@@ -5,6 +5,7 @@ import ./src/bulletin { Bulletin }
 import ./src/groups { Unread }
 import ./src/header { Header, Problem }
 import ./src/sections { Section }
+import ./src/summary { summarize }
 import ./src/timeline { Hour, hours }
 
 // The date on which a bulletin arrived. January is month 1. A date that doesn't exist is a Problem.
@@ -16,6 +17,8 @@ pub data Forecast {
   sections: List<Section>,
   // Each hour of the valid period, in order.
   hours: List<Hour>,
+  // Plain English in ASCII, with a newline after each sentence.
+  summary: Text,
   // The groups that have no part in the forecast, in the bulletin's order.
   unread: List<Unread>,
 }
@@ -23,8 +26,10 @@ pub data Forecast {
 // Decodes one bulletin, which may hold any bytes. The result doesn't point into it.
 export fn decode(bulletin: [u8], arrival: Arrival) -> Forecast fails Problem {
   date = time.Date.of(arrival.year, arrival.month, arrival.day) else fail :bad_arrival_date
-  Bulletin { header, sections, unread } = Bulletin.read(bulletin, date)
-  Forecast { header, sections, hours: hours(header.valid, sections), unread }
+  parsed = Bulletin.read(bulletin, date)
+  summary = summarize(parsed)
+  Bulletin { header, sections, unread } = take parsed
+  Forecast { header, sections, hours: hours(header.valid, sections), summary, unread }
 }
 
 // Says in a few words why a bulletin gave no forecast.
