@@ -2,11 +2,13 @@
 
 import time
 import ./src/bulletin { Bulletin }
+import ./src/conditions { Conditions, Elements }
 import ./src/groups { Unread }
 import ./src/header { Header, Problem }
 import ./src/sections { Section }
 import ./src/summary { summarize }
 import ./src/timeline { Hour, hours }
+import ./src/wording
 
 // The date on which a bulletin arrived. January is month 1. A date that doesn't exist is a Problem.
 pub data Arrival { year: Int, month: Int, day: Int }
@@ -30,6 +32,16 @@ export fn decode(bulletin: [u8], arrival: Arrival) -> Forecast fails Problem {
   summary = summarize(parsed)
   Bulletin { header, sections, unread } = take parsed
   Forecast { header, sections, hours: hours(header.valid, sections), summary, unread }
+}
+
+// Puts an hour's prevailing or possible conditions into the words that the summary uses.
+export fn describe(conditions: Conditions) -> Text {
+  wording.describe(Elements {
+    wind: conditions.wind,
+    visibility: conditions.visibility,
+    weather: if conditions.weather.is_empty() { none } else { conditions.weather },
+    sky: conditions.sky,
+  })
 }
 
 // Says in a few words why a bulletin gave no forecast.

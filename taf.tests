@@ -1,5 +1,3 @@
-import ./src/conditions { Conditions, Elements }
-
 const arrival = Arrival { year: 2027, month: 1, day: 31 }
 
 // Decodes a forecast for the six hours from 21:00 on 31 January.
@@ -116,3 +114,5 @@ test "an arrival date that doesn't exist is refused" {
 }
 
 expect explain(:missing("EGLL")) == "no forecast was issued for EGLL"
+expect describe(conditions("00000KT 0200 FG")) == "calm; visibility 200 m; fog"
+expect describe(conditions("SKC")) == "clear sky"

@@ -1,0 +1,24 @@
+#!/bin/sh
+# Builds the library for C, and runs its callers. It runs in the package's folder.
+set -eu
+
+stet build --lib c taf.stet -o dist/c
+
+link() {
+  cc -O2 -Wall -Wextra -Werror -iquote dist/c "hosts/c/$1.c" dist/c/taf_rt.c dist/c/taf_try.c \
+    dist/c/libtaf.a -pthread -o "dist/$1"
+}
+
+# Expects show_taf to give this exit status and message for this date and bulletin.
+refuses() {
+  status=0
+  message=$(echo "$4" | dist/show_taf "$3" 2>&1) || status=$?
+  [ "$status: $message" = "$1: $2" ] || { echo "expected $1: $2, but got $status: $message"; exit 1; }
+}
+
+link show_taf
+dist/show_taf 2027-01-31 < hosts/c/sample.txt > dist/sample.out
+diff hosts/c/sample.expected dist/sample.out
+refuses 1 "show_taf: no forecast was issued for EGLL" 2027-01-31 "TAF EGLL 312000Z NIL="
+refuses 1 "show_taf: the arrival date isn't a real date" 2027-02-31 "EGLL 3121/0103 CAVOK"
+refuses 2 "usage: show_taf YYYY-MM-DD < bulletin" today ""
