@@ -22,3 +22,6 @@ diff hosts/c/sample.expected dist/sample.out
 refuses 1 "show_taf: no forecast was issued for EGLL" 2027-01-31 "TAF EGLL 312000Z NIL="
 refuses 1 "show_taf: the arrival date isn't a real date" 2027-02-31 "EGLL 3121/0103 CAVOK"
 refuses 2 "usage: show_taf YYYY-MM-DD < bulletin" today ""
+
+link test_taf
+dist/test_taf
