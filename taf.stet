@@ -1,5 +1,8 @@
 // Decodes a TAF, the coded forecast for an airport, into hourly conditions. All times are in UTC.
 
+// A panic would take the C daemon down with it.
+must not panic
+
 import time
 import ./src/bulletin { Bulletin }
 import ./src/conditions { Conditions, Elements }
@@ -27,6 +30,22 @@ pub data Forecast {
 
 // Decodes one bulletin, which may hold any bytes. The result doesn't point into it.
 export fn decode(bulletin: [u8], arrival: Arrival) -> Forecast fails Problem {
+  claim terminates
+
+  // The timeline has each hour of the valid period exactly once.
+  claim if succeeds {
+    valid = result.header.valid
+    result.hours.size * 3600 == valid.end - valid.start
+      and every index, hour in result.hours { hour.start == valid.start + index * 3600 }
+  }
+
+  // C can use the positions without checking them.
+  claim if succeeds {
+    every group in result.unread {
+      group.size > 0 and group.offset + group.size <= bulletin.size
+    }
+  }
+
   date = time.Date.of(arrival.year, arrival.month, arrival.day) else fail :bad_arrival_date
   parsed = Bulletin.read(bulletin, date)
   summary = summarize(parsed)

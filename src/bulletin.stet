@@ -10,6 +10,9 @@ pub data Bulletin { header: Header, sections: List<Section>, unread: List<Unread
 
 pub fn Bulletin.read(text: [u8], arrival: Date) -> Bulletin fails Problem {
   claim if succeeds { result.header.valid.is_whole_hours() }
+  claim if succeeds {
+    every group in result.unread { group.size > 0 and group.offset + group.size <= text.size }
+  }
 
   spans = split(text)
   upper = text.upper_ascii()

@@ -63,6 +63,11 @@ pub fn Verdicts.reject(edit self, start: Int, end: Int, reason: Reason) {
 
 pub fn Verdicts.unread(self, spans: [Span]) -> List<Unread> {
   require spans.size == @size()
+  claim every group in result {
+    any span in spans {
+      group.offset == span.start and group.offset + group.size == span.end
+    }
+  }
 
   var unread = List<Unread>()
   for index, span in spans {
