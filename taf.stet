@@ -10,7 +10,7 @@ import ./src/groups { Unread }
 import ./src/header { Header, Problem }
 import ./src/sections { Section }
 import ./src/summary { summarize }
-import ./src/timeline { Hour, hours }
+import ./src/timeline { Hour, hours, prevailing_at }
 import ./src/wording
 
 // The date on which a bulletin arrived. January is month 1. A date that doesn't exist is a Problem.
@@ -37,6 +37,13 @@ export fn decode(bulletin: [u8], arrival: Arrival) -> Forecast fails Problem {
     valid = result.header.valid
     result.hours.size * 3600 == valid.end - valid.start
       and every index, hour in result.hours { hour.start == valid.start + index * 3600 }
+  }
+
+  // The rules in src/timeline_rules.stet are about prevailing_at, so they hold of every hour.
+  claim if succeeds {
+    every hour in result.hours {
+      hour.prevailing == prevailing_at(result.sections, hour.start)
+    }
   }
 
   // C can use the positions without checking them.

@@ -1,5 +1,7 @@
 // Works out each hour's conditions from a forecast's sections.
 
+part timeline_rules
+
 import ./calendar { Period, UnixTime, seconds_per_hour }
 import ./conditions { Conditions }
 import ./sections { Kind, Section }
@@ -26,6 +28,7 @@ pub fn hours(valid: Period, sections: [Section]) -> List<Hour> {
   require valid.is_whole_hours()
   claim result.size * 3600 == valid.end - valid.start
   claim every index, hour in result { hour.start == valid.start + index * 3600 }
+  claim every hour in result { hour.prevailing == prevailing_at(sections, hour.start) }
 
   count = (valid.end - valid.start) / seconds_per_hour
   List.filled_by(count, index => hour_at(sections, valid.start + index * seconds_per_hour))
@@ -98,9 +101,23 @@ pub fn prevailing_at(sections: [Section], at: UnixTime) -> Conditions {
 // written later and starts later.
 fn find_replaced(sections: [Section], at: UnixTime) -> List<Bool> {
   claim result.size == sections.size
+  claim every index in 0..sections.size { result[index] == is_replaced(sections, index, at) }
 
   var replaced = List.filled(sections.size, false), latest_from = Int.min_value()
   for index, section in reverse sections {
+    invariant replaced.size == sections.size
+    invariant every done in index..sections.size {
+      replaced[done] == is_replaced(sections, done, at)
+    }
+
+    invariant every done in index..sections.size {
+      if is_from_by(sections[done], at) { sections[done].period.start <= latest_from }
+    }
+
+    invariant latest_from == Int.min_value() or any done in index..sections.size {
+      is_from_by(sections[done], at) and sections[done].period.start == latest_from
+    }
+
     replaced[index] = section.period.start < latest_from
     if section.kind is :from and section.period.start <= at {
       latest_from = max(latest_from, section.period.start)
@@ -114,10 +131,33 @@ fn find_replaced(sections: [Section], at: UnixTime) -> List<Bool> {
 // their times, since they aren't always written in order. Of two that tie, the later one wins.
 fn find_source(sections: [Section], replaced: [Bool], at: UnixTime, element: Element) -> Size? {
   require replaced.size == sections.size
-  claim if result is some(index) { index < sections.size }
+  claim if result is some(index) {
+    index < sections.size and not replaced[index] and has_set(sections[index], element, at)
+  }
+
+  claim every other, section in sections {
+    if not replaced[other] and has_set(section, element, at) {
+      result is some(index) and (other == index or comes_before(sections, other, index))
+    }
+  }
 
   var source: Size? = none, best = Int.min_value()
   for index, section in sections {
+    invariant if source is some(found) {
+      found < index
+        and not replaced[found]
+        and has_set(sections[found], element, at)
+        and best == rank(sections[found])
+    } else {
+      best == Int.min_value()
+    }
+
+    invariant every other in 0..index {
+      if not replaced[other] and has_set(sections[other], element, at) {
+        source is some(found) and (other == found or comes_before(sections, other, found))
+      }
+    }
+
     if replaced[index] or not sets(section, element) or takes_effect(section) > at { continue }
     if rank(section) >= best { (source, best) = (index, rank(section)) }
   }
