@@ -60,6 +60,14 @@ fn Window.find_day(self, day: Int) -> DayNumber? {
 }
 
 pub fn Window.resolve(self, stamp: Stamp) -> UnixTime? {
+  // Whichever date in the window was meant, that's the one that's found.
+  claim every meant: DayNumber {
+    if @first <= meant < @first + 28 and Date.from_day_number(meant).day == stamp.day {
+      at = meant * 86_400 + stamp.hour * 3600 + stamp.minute * 60
+      if result is some(found) { found == at } else { at >= 253_402_300_800 }
+    }
+  }
+
   date = try @find_day(stamp.day)
   UnixTime.of(date * seconds_per_day + Int(stamp.hour) * seconds_per_hour + Int(stamp.minute) * 60)
 }

@@ -29,6 +29,7 @@ pub fn hours(valid: Period, sections: [Section]) -> List<Hour> {
   claim result.size * 3600 == valid.end - valid.start
   claim every index, hour in result { hour.start == valid.start + index * 3600 }
   claim every hour in result { hour.prevailing == prevailing_at(sections, hour.start) }
+  claim every hour in result { warns_of_all(sections, hour.start, hour.possible) }
 
   count = (valid.end - valid.start) / seconds_per_hour
   List.filled_by(count, index => hour_at(sections, valid.start + index * seconds_per_hour))
@@ -44,6 +45,8 @@ fn possible_in_hour(
   start: UnixTime,
   prevailing: Conditions,
 ) -> List<Possible> {
+  claim warns_of_all(sections, start, result)
+
   replaced = find_replaced(sections, start)
   var possible = List<Possible>(), base = prevailing
   for index, section in sections {

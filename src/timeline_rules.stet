@@ -1,4 +1,4 @@
-// The rules about prevailing conditions, proved for any list of sections in any order.
+// The timeline's rules, proved for any list of sections in any order.
 
 part of timeline
 
@@ -67,6 +67,29 @@ pub proof fn temporary_never_prevails(
   require others == sections.without(struck)
 
   claim prevailing_at(sections, at) == prevailing_at(others, at)
+}
+
+// Bad weather mustn't go missing. Each temporary section that touches the hour, and hasn't been
+// replaced, is among its possibilities, with every element that it names.
+pub spec fn warns_of_all(sections: [Section], start: Int, possible: [Possible]) -> Bool {
+  every index, section in sections {
+    if section.kind is :temporary | :chance
+        and section.period.start < start + 3600
+        and start < section.period.end
+        and not is_replaced(sections, index, start) {
+      any option in possible {
+        option.section == index and includes(option.conditions, section)
+      }
+    }
+  }
+}
+
+spec fn includes(conditions: Conditions, section: Section) -> Bool {
+  named = section.elements
+  (named.wind is none or conditions.wind == named.wind)
+    and (named.visibility is none or conditions.visibility == named.visibility)
+    and (named.weather is none or named.weather == conditions.weather)
+    and (named.sky is none or conditions.sky == named.sky)
 }
 
 spec fn is_from_by(section: Section, at: Int) -> Bool {
