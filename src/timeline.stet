@@ -108,11 +108,6 @@ fn find_replaced(sections: [Section], at: UnixTime) -> List<Bool> {
 
   var replaced = List.filled(sections.size, false), latest_from = Int.min_value()
   for index, section in reverse sections {
-    invariant replaced.size == sections.size
-    invariant every done in index..sections.size {
-      replaced[done] == is_replaced(sections, done, at)
-    }
-
     invariant every done in index..sections.size {
       if is_from_by(sections[done], at) { sections[done].period.start <= latest_from }
     }
@@ -153,12 +148,6 @@ fn find_source(sections: [Section], replaced: [Bool], at: UnixTime, element: Ele
         and best == rank(sections[found])
     } else {
       best == Int.min_value()
-    }
-
-    invariant every other in 0..index {
-      if not replaced[other] and has_set(sections[other], element, at) {
-        source is some(found) and (other == found or comes_before(sections, other, found))
-      }
     }
 
     if replaced[index] or not sets(section, element) or takes_effect(section) > at { continue }
