@@ -48,13 +48,9 @@ pub fn read_header(words: [[u8]], arrival: Date, edit verdicts: Verdicts) -> (He
 
   // A feed's own heading may come first, and may look like an airport and a time. So the header is
   // found by its valid period, and read backward from there.
-  period_at =
-    words.find_where(word => is_marker(word) or word is "NIL" | "=") else fail :no_valid_period
-  is_missing = words[period_at] == "NIL"
-  if not is_missing and not looks_like_period(words[period_at]) { fail :no_valid_period }
-
+  period_at = find_valid_period(words) else fail :no_valid_period
   var start = labels_start(words[..period_at]), issue_at: Size? = none
-  if start > 0 and words[start - 1].first() is some(c) and c.is_digit() {
+  if start > 0 and could_be_time(words[start - 1]) {
     issue_at = start - 1
     start = labels_start(words[..start - 1])
   }
@@ -65,7 +61,8 @@ pub fn read_header(words: [[u8]], arrival: Date, edit verdicts: Verdicts) -> (He
 
   var end = period_at + 1
   while end < words.size and words[end] is "AMD" | "COR" { end += 1 }
-  if is_missing or (end < words.size and words[end] == "NIL") { fail :missing(station) }
+  is_missing = words[period_at] == "NIL" or (end < words.size and words[end] == "NIL")
+  if is_missing { fail :missing(station) }
 
   valid = read_valid_period(words[period_at], arrival) else fail :bad_valid_period
   verdicts.reject(0, start, :heading)
@@ -88,6 +85,17 @@ pub fn read_header(words: [[u8]], arrival: Date, edit verdicts: Verdicts) -> (He
   if end < words.size and words[end] == "CNL" { fail :canceled(header) }
   (header, end)
 }
+
+// Returns the index of the valid period, or of the NIL that stands in for it.
+fn find_valid_period(words: [[u8]]) -> Size? {
+  claim if result is some(at) { at < words.size }
+
+  at = try words.find_where(word => looks_like_period(word) or word is "NIL" | "=")
+  belongs_to_section = at > 0 and is_marker(words[at - 1]) and not could_be_time(words[at - 1])
+  if words[at] == "=" or belongs_to_section { none } else { at }
+}
+
+fn could_be_time(word: [u8]) -> Bool { word.first() is some(c) and c.is_digit() }
 
 // Returns where the run of labels at the end of these groups starts.
 fn labels_start(words: [[u8]]) -> Size {

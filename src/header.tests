@@ -38,9 +38,15 @@ test "a feed's heading isn't taken for the airport" {
   expect read_start("FTUS41 KOKX 311700\nTAF\nK?FK 311730Z 3118/0124") fails :no_station
 }
 
+test "a heading may have words that look like a section's marker" {
+  expect read_start("{each("00000123", "INTERNATIONAL")} TAF KJFK 311730Z 3118/0124")
+    == (kennedy, 5, ["heading"])
+}
+
 test "a forecast can do without its issue time" {
   expect read_start("KJFK 3118/0124") == (Header { ..kennedy, issued: none }, 2, [])
-  expect read_start("KJFK 3117Z 3118/0124") == (Header { ..kennedy, issued: none }, 3, ["unknown"])
+  expect read_start("KJFK {each("3117Z", "3117300")} 3118/0124")
+    == (Header { ..kennedy, issued: none }, 3, ["unknown"])
 }
 
 test "a section's period isn't taken for the valid period" {
