@@ -23,3 +23,29 @@ SPEC.md leaves these open. Each has the answer that the library gives today.
 5. Temporary conditions never alter the prevailing ones.
 6. A group that wasn't understood is never dropped silently: I'm told exactly where it is.
 7. No bulletin, however garbled, crashes the daemon.
+
+## Other rules
+- A forecast needs an airport code and a valid period such as 3118/0124. The older forms without day
+  numbers, such as 311824 and FM1200, aren't read. A missing or garbled issue time is no obstacle.
+- Every other day number, including the period's end, means a date from 13 days before the period's
+  first day to 14 days after it. One that fits no such date is refused and not guessed at.
+- NIL and CNL bulletins give no timeline. They're problems that name the airport.
+- A section whose marker or time is garbled, or that lies wholly outside the valid period, is left
+  out, and all its groups are reported. The conditions before it carry on.
+- A second wind in one section is taken for a lost marker, and the rest of that section is reported.
+  So is a military WND note.
+- Of two other groups that contradict each other in a section, the first holds and the second is
+  reported. So is a ninth weather group or cloud layer, where the code allows three and four.
+- Everything from RMK, AMD, COR, LAST or METWATCH to the end of the forecast is a remark.
+- An element that an opening or 'from' section leaves out is unknown. Weather is the exception: none
+  named means none expected.
+- A change replaces a whole element, so one cloud layer replaces them all, and a wind with no gust
+  ends the gusts. CAVOK names visibility, weather and cloud.
+- Lasting changes take effect in order of time, however they're written. In a tie, a 'from' section
+  beats a 'becoming' one, and otherwise the one that's written later wins.
+- PROB sections are temporary. Temporary sections that overlap are separate possibilities.
+- A section that's written after a 'from' section which splits an hour varies the new conditions in
+  that hour, and not the prevailing ones.
+- The summary gives each section's period as written, even if a 'from' section cuts it short. Its
+  count of unread groups leaves out headings, remarks and other airports.
+- Lower case is accepted, and control characters count as spaces.
