@@ -37,6 +37,25 @@ test "a period that runs backward or is malformed is refused" {
   expect valid(text, each("2027-01-07", "2027-02-07")) == "none"
 }
 
+test "a start may be from 25 days before the arrival to 2 days after" {
+  expect valid("0606/0612", "2027-01-31") == "2027-01-06T06 to 2027-01-06T12"
+  expect valid("0206/0212", "2027-01-31") == "2027-02-02T06 to 2027-02-02T12"
+  expect valid(each("0506/0512", "0306/0312"), "2027-01-31") == "none"
+}
+
+test "a period may end up to 14 days after its first day" {
+  expect valid("2518/0824", "2027-01-25") == "2027-01-25T18 to 2027-02-09T00"
+  expect valid("2518/0900", "2027-01-25") == "none"
+}
+
+test "another day number means a date from 13 days before the first day to 14 days after" {
+  // The first and last hours of 7 January 2027.
+  window = Window.around(each(1_799_280_000, 1_799_362_800))
+  expect window.read_time("250000").map(shown) == "2026-12-25T00"
+  expect window.read_time("212359").map(shown) == "2027-01-21T23"
+  expect window.read_time(each("242359", "220000")) is none
+}
+
 test "the calendar's ends are reached without a panic" {
   expect valid("0100/0106", "0000-01-01") == "0000-01-01T00 to 0000-01-01T06"
   expect valid("3118/3124", "9999-12-31") == "none"

@@ -58,6 +58,11 @@ test "a section with a bad marker is left out whole, and the next is read" {
     "TEMPO 01X0/0102",
     "TEMPO 0104/0102",
     "TEMPO0100/0102",
+    "INTER",
+    "INTER0100/0102",
+    "INTER 01X0/0102",
+    "BECMG",
+    "BECMG0100/0102",
     "0100/0102",
     "TEMPO 3112/3118",
     "BECMG 0200/0202",
@@ -68,6 +73,9 @@ test "a section with a bad marker is left out whole, and the next is read" {
     "FM311759",
     "FM020000",
     "PROB3X 0100/0102",
+    "PROB3 0100/0102",
+    "PROB030 TEMPO 0100/0102",
+    "PROB300100/0102",
     "PROB30",
     "PROB30 BECMG 0100/0102",
     "PROB30 FM010000",

@@ -9,6 +9,53 @@ expect Weather.parse("-SHRASN")
 expect Weather.parse("+TSRAGR")
   == Weather { intensity: :heavy, descriptor: :thunderstorm, phenomena: [:rain, :hail] }
 
+// The codes are written out again here, since a test that reads the tables would share their slips.
+const descriptor_codes = "MI BC PR DR BL SH TS FZ"
+const phenomenon_codes = "DZ RA SN SG IC PL GR GS UP BR FG FU VA DU SA HZ PY PO SQ FC SS DS"
+
+test "each code has its standard meaning" {
+  expect descriptor_codes.words().filter_map(code => Weather.parse("{code}FG")?.descriptor)
+    == [:shallow, :patches, :partial, :drifting, :blowing, :showers, :thunderstorm, :freezing]
+
+  expect phenomenon_codes.words().filter_map(code => Weather.parse(code)?.phenomena.first()) == [
+    :drizzle,
+    :rain,
+    :snow,
+    :snow_grains,
+    :ice_crystals,
+    :ice_pellets,
+    :hail,
+    :small_hail,
+    :unknown_precipitation,
+    :mist,
+    :fog,
+    :smoke,
+    :volcanic_ash,
+    :dust,
+    :sand,
+    :haze,
+    :spray,
+    :dust_whirls,
+    :squalls,
+    :funnel_cloud,
+    :sandstorm,
+    :duststorm,
+  ]
+}
+
+test "no other pair of letters is weather" {
+  for first in 'A'..='Z' {
+    for second in 'A'..='Z' {
+      code = "{first}{second}"
+      is_phenomenon = phenomenon_codes.words().has(code)
+      is_descriptor = descriptor_codes.words().has(code)
+      expect (Weather.parse(code) is not none) == (is_phenomenon or code is "SH" | "TS")
+      expect (Weather.parse("{code}FG") is not none)
+        == (is_descriptor or code == "VC" or (is_phenomenon and code != "FG"))
+    }
+  }
+}
+
 test "no two kinds of weather share a code" {
   descriptor = each(Descriptor.all)
   phenomenon = each(Phenomenon.all)
