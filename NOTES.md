@@ -32,6 +32,8 @@ SPEC.md leaves these open. Each has the answer that the library gives today.
 - NIL and CNL bulletins give no timeline. They're problems that name the airport.
 - A section whose marker or time is garbled, or that lies wholly outside the valid period, is left
   out, and all its groups are reported. The conditions before it carry on.
+- A piece of a marker counts as a garbled one: a period with no keyword, a group that ends in M and
+  six digits or has one or two characters before them, and F, TE or TEM alone.
 - A second wind in one section is taken for a lost marker, and the rest of that section is reported.
   So is a military WND note.
 - Of two other groups that contradict each other in a section, the first holds and the second is

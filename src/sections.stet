@@ -103,12 +103,21 @@ pub fn is_marker(word: [u8]) -> Bool {
 fn is_change_keyword(word: [u8]) -> Bool {
   // Airports such as FMEE begin with FM too.
   is_from = word == "FM" or (word.starts_with("FM") and word.any(c => c.is_digit()))
-  is_garbled_from = 7 <= word.size <= 8 and is_digits(word[word.size - 6..])
+
+  // The letters before a from section's time may be wrong, or run into the group before. Six digits
+  // alone are an icing or turbulence group.
+  is_garbled_from = word.size >= 7
+    and is_digits(word[word.size - 6..])
+    and (word.size <= 8 or word[word.size - 7] == 'M')
+
+  // A stray space can leave a piece that would pass for a group, such as the PO of TEM PO.
+  is_split = word is "F" | "TE" | "TEM"
 
   // Military forecasts put a note such as WND 27015KT AFT 0720 at the end of a section.
   is_note = word == "WND"
   is_from
     or is_garbled_from
+    or is_split
     or is_note
     or word.starts_with("BECMG")
     or word.starts_with("TEMPO")

@@ -69,6 +69,12 @@ test "a section with a bad marker is left out whole, and the next is read" {
     "FM0100",
     "FM 010000",
     "FN010000",
+    "M010000",
+    "F 010000",
+    "F?M010000",
+    "SCT020FM010000",
+    "TE PO 0100/0102",
+    "TEM PO 0100/0102",
     "FM010060",
     "FM311759",
     "FM020000",
@@ -90,6 +96,11 @@ test "a garbled keyword doesn't make a passing storm last" {
   expect sections_of("9999 TMPO 0100/0102 TSRA") == sections_of("9999")
   expect unread_of("9999 TMPO 0100/0102 TSRA")
     == "TMPO:unknown 0100/0102:bad_section TSRA:bad_section"
+}
+
+test "other groups that end in six digits aren't taken for markers" {
+  group = each("520004", "R24/290050", "R4/290050")
+  expect unread_of("9999 {group} BKN010") == "{group}:unknown"
 }
 
 test "a second wind shows that a marker was lost" {
