@@ -20,8 +20,8 @@ pub data Unread { offset: Size, size: Size, reason: Reason }
 
 pub data Span { start: Size, end: Size } where start < end
 
-// Feeds pad their bulletins with control characters, so those count as space.
-fn is_blank(byte: u8) -> Bool { byte <= ' ' }
+// Feeds pad their bulletins with control characters, including DEL, so those count as space.
+fn is_blank(byte: u8) -> Bool { byte <= ' ' or byte == 0x7f }
 
 // Finds the groups. The = that ends a forecast is one of its own, even with no space before it.
 pub fn split(bulletin: [u8]) -> List<Span> {

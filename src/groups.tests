@@ -5,9 +5,19 @@ fn groups_of(text: Str) -> List<Text> {
 expect groups_of(each("", " \r\n")).is_empty()
 expect groups_of("\u{1}TAF\r\r\n  KJFK\t9999=X =\u{3}") == ["TAF", "KJFK", "9999", "=", "X", "="]
 
+test "every control character is a space" {
+  for byte in 0..=255 {
+    expect split(['A', u8(byte), 'B']).size == match byte {
+      0..=32 | 127 => 2
+      61 => 3
+      else => 1
+    }
+  }
+}
+
 test "the groups hold every byte that isn't blank, in order" (bulletin: List<u8>) {
   joined = split(bulletin).flat_map(span => copy bulletin[span.start..span.end])
-  expect joined == bulletin.filter(byte => byte > 32)
+  expect joined == bulletin.filter(byte => byte > 32 and byte != 127)
 }
 
 test "a group is reported unless it was accepted" {
