@@ -10,7 +10,7 @@ import ./src/groups { Unread }
 import ./src/header { Header, Problem }
 import ./src/sections { Section }
 import ./src/summary { summarize }
-import ./src/timeline { Hour, hours, prevailing_at, warns_of_all }
+import ./src/timeline { Hour, has_exact_possibilities, hours, prevailing_at, warns_of_all }
 import ./src/wording
 
 // The date on which a bulletin arrived. January is month 1. A date that doesn't exist is a Problem.
@@ -48,6 +48,10 @@ export fn decode(bulletin: [u8], arrival: Arrival) -> Forecast fails Problem {
 
   claim if succeeds {
     every hour in result.hours { warns_of_all(result.sections, hour.start, hour.possible) }
+  }
+
+  claim if succeeds {
+    every hour in result.hours { has_exact_possibilities(result.sections, hour) }
   }
 
   // C can use the positions without checking them.

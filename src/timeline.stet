@@ -30,6 +30,7 @@ pub fn hours(valid: Period, sections: [Section]) -> List<Hour> {
   claim every index, hour in result { hour.start == valid.start + index * 3600 }
   claim every hour in result { hour.prevailing == prevailing_at(sections, hour.start) }
   claim every hour in result { warns_of_all(sections, hour.start, hour.possible) }
+  claim every hour in result { has_exact_possibilities(sections, hour) }
 
   count = (valid.end - valid.start) / seconds_per_hour
   List.filled_by(count, index => hour_at(sections, valid.start + index * seconds_per_hour))
@@ -46,10 +47,14 @@ fn possible_in_hour(
   prevailing: Conditions,
 ) -> List<Possible> {
   claim warns_of_all(sections, start, result)
+  claim lists_open_sections(sections, sections.size, start, prevailing, result)
 
   replaced = find_replaced(sections, start)
   var possible = List<Possible>(), base = prevailing
   for index, section in sections {
+    invariant base == varied_by(sections, index - 1, start, prevailing)
+    invariant lists_open_sections(sections, index, start, prevailing, possible)
+
     if replaced[index] or not is_possible_in_hour(section, start) { continue }
 
     // After a from section that starts within the hour, the sections under it vary its conditions.

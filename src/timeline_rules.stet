@@ -2,6 +2,14 @@
 
 part of timeline
 
+// The opening conditions prevail until a lasting change has happened.
+pub proof fn opening_prevails_at_first(sections: [Section], at: UnixTime) {
+  require sections.size > 0, sections[0].kind is :initial, has_happened(sections[0], at)
+  require every other in 1..sections.size { not has_happened(sections[other], at) }
+
+  claim prevailing_at(sections, at) == stated_by(sections[0])
+}
+
 // After a from section, nothing is left of the earlier conditions.
 pub proof fn from_replaces_everything(sections: [Section], from: Size, at: UnixTime) {
   require from < sections.size, is_from_by(sections[from], at)
@@ -14,12 +22,23 @@ pub proof fn from_replaces_everything(sections: [Section], from: Size, at: UnixT
     }
   }
 
-  spec named = sections[from].elements
-  claim prevailing_at(sections, at) == Conditions {
-    wind: named.wind,
-    visibility: named.visibility,
-    weather: named.weather else [],
-    sky: named.sky,
+  claim prevailing_at(sections, at) == stated_by(sections[from])
+}
+
+// Nor do the earlier conditions ever come back, whatever other sections there are. Each element
+// comes from the from section, or from a lasting change that's no earlier.
+pub proof fn nothing_outlasts_from(
+  sections: [Section],
+  from: Size,
+  element: Element,
+  at: UnixTime,
+) {
+  require from < sections.size, is_from_by(sections[from], at)
+
+  claim any source, section in sections {
+    has_set(section, element, at)
+      and (source == from or comes_before(sections, from, source))
+      and agree_on(element, prevailing_at(sections, at), stated_by(section))
   }
 }
 
@@ -36,7 +55,7 @@ pub proof fn becoming_changes_what_it_names(
     if other != change and has_set(section, element, at) { comes_before(sections, other, change) }
   }
 
-  claim agree_on(element, prevailing_at(sections, at), sections[change].elements.alone())
+  claim agree_on(element, prevailing_at(sections, at), stated_by(sections[change]))
 }
 
 // An element stays as it is until a from section, or a becoming section that names it.
@@ -82,6 +101,84 @@ pub spec fn warns_of_all(sections: [Section], start: Int, possible: [Possible]) 
       }
     }
   }
+}
+
+// An hour's possibilities are just the sections that are open in it, once each and in the
+// bulletin's order. Each has the elements that its section names, and takes the rest from the
+// conditions that it varies.
+pub spec fn has_exact_possibilities(sections: [Section], hour: Hour) -> Bool {
+  lists_open_sections(sections, sections.size, hour.start, hour.prevailing, hour.possible)
+}
+
+// The same, for the first `count` sections.
+spec fn lists_open_sections(
+  sections: [Section],
+  count: Int,
+  start: Int,
+  prevailing: Conditions,
+  possible: [Possible],
+) -> Bool {
+  every index in 0..count {
+    if is_open(sections, index, start) {
+      any option in possible { option.section == index }
+    }
+  }
+    and every at in 1..possible.size { possible[at - 1].section < possible[at].section }
+    and every option in possible {
+      option.section < count
+        and is_open(sections, option.section, start)
+        and presents(
+          option,
+          sections[option.section],
+          varied_by(sections, option.section, start, prevailing),
+        )
+    }
+}
+
+// Whether the section may bring other conditions during the hour. A temporary or becoming one may
+// if its period touches the hour, unless a from section has replaced it.
+spec fn is_open(sections: [Section], index: Int, start: Int) -> Bool {
+  section = sections.get(index) else return false
+  if section.kind is :initial | :from { return splits_hour(section, start) }
+  section.period.start < start + 3600
+    and start < section.period.end
+    and not is_replaced(sections, index, start)
+}
+
+spec fn splits_hour(section: Section, start: Int) -> Bool {
+  section.kind is :from and start < section.period.start < start + 3600
+}
+
+// A section varies the prevailing conditions, unless it is a from section that splits the hour, or
+// is written under one. Then nothing is left of them.
+spec fn varied_by(
+  sections: [Section],
+  index: Int,
+  start: Int,
+  prevailing: Conditions,
+) -> Conditions {
+  section = sections.get(index) else return prevailing
+  if splits_hour(section, start) { return stated_by(section) }
+  varied_by(sections, index - 1, start, prevailing)
+}
+
+spec fn stated_by(section: Section) -> Conditions {
+  named = section.elements
+  Conditions {
+    wind: named.wind,
+    visibility: named.visibility,
+    weather: named.weather else [],
+    sky: named.sky,
+  }
+}
+
+spec fn presents(option: Possible, section: Section, base: Conditions) -> Bool {
+  option.kind == section.kind
+    and option.percent == section.percent
+    and includes(option.conditions, section)
+    and every element: Element {
+      names(section, element) or agree_on(element, option.conditions, base)
+    }
 }
 
 spec fn includes(conditions: Conditions, section: Section) -> Bool {
