@@ -6,8 +6,8 @@ must not panic
 import time
 import ./src/bulletin { Bulletin }
 import ./src/conditions { Conditions, Elements }
-import ./src/groups { Unread }
-import ./src/header { Header, Problem }
+import ./src/groups { Unread, split, words_of }
+import ./src/header { Header, Problem, gives_valid_period, has_plain_header }
 import ./src/sections { Section }
 import ./src/summary { summarize }
 import ./src/timeline { Hour, has_exact_possibilities, hours, prevailing_at, warns_of_all }
@@ -30,7 +30,18 @@ pub data Forecast {
 
 // Decodes one bulletin, which may hold any bytes. The result doesn't point into it.
 export fn decode(bulletin: [u8], arrival: Arrival) -> Forecast fails Problem {
+  spec words = words_of(bulletin, split(bulletin))
+  spec arrived = time.Date.of(arrival.year, arrival.month, arrival.day)
+
   claim terminates
+
+  // The valid period is the one that's written, on the dates that the arrival calls for.
+  claim if succeeds {
+    arrived is some(day) and gives_valid_period(words, result.header.valid, day)
+  }
+
+  // A bulletin with an ordinary header gives a forecast, whatever its body is like.
+  claim if arrived is some(day) and has_plain_header(words, day) { succeeds }
 
   // The timeline has each hour of the valid period exactly once.
   claim if succeeds {

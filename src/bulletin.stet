@@ -2,14 +2,19 @@
 
 import time { Date }
 import ./calendar { is_digits }
-import ./groups { Unread, Verdicts, split }
-import ./header { Header, Problem, parse_station, read_header }
+import ./groups { Unread, Verdicts, split, words_of }
+import ./header {
+  Header, Problem, gives_valid_period, has_plain_header, parse_station, read_header,
+}
 import ./sections { Section, read_sections }
 
 pub data Bulletin { header: Header, sections: List<Section>, unread: List<Unread> }
 
 pub fn Bulletin.read(text: [u8], arrival: Date) -> Bulletin fails Problem {
   claim if succeeds { result.header.valid.is_whole_hours() }
+  spec written = words_of(text, split(text))
+  claim if succeeds { gives_valid_period(written, result.header.valid, arrival) }
+  claim if has_plain_header(written, arrival) { succeeds }
   claim if succeeds {
     every group in result.unread { group.size > 0 and group.offset + group.size <= text.size }
   }
@@ -17,6 +22,7 @@ pub fn Bulletin.read(text: [u8], arrival: Date) -> Bulletin fails Problem {
   spans = split(text)
   upper = text.upper_ascii()
   words = spans.map(span => upper[span.start..span.end])
+  prove words == written
   var verdicts = Verdicts.new(words.size)
 
   (header, body_start) = read_header(words, arrival, edit verdicts)

@@ -1,5 +1,7 @@
 // Turns a bulletin's bare day numbers into times. All times are in UTC.
 
+part calendar_rules
+
 import time { Date, DayNumber }
 
 // Seconds since the start of 1970, as in C's time_t. The range is the years 0 to 9999.
@@ -16,6 +18,13 @@ pub data Stamp { day: u8, hour: u8, minute: u8 }
 
 // Reads a day and an hour, as in 0718, or those and a minute, as in 071830.
 pub fn Stamp.parse(text: [u8]) -> Stamp? {
+  claim (result is not none) == is_stamp(text)
+  claim if result is some(stamp) {
+    stamp.day == number_at(text, 0)
+      and stamp.hour == number_at(text, 2)
+      and stamp.minute == number_at(text, 4)
+  }
+
   if text.size != 4 and text.size != 6 { return none }
   day = try two_digits(text[..2])
   hour = try two_digits(text[2..4])
@@ -24,7 +33,13 @@ pub fn Stamp.parse(text: [u8]) -> Stamp? {
   Stamp { day, hour, minute }
 }
 
-fn two_digits(text: [u8]) -> u8? { u8.of(try text.parse_digits(10)) }
+fn two_digits(text: [u8]) -> u8? {
+  require text.size == 2
+  claim (result is not none) == ('0' <= text[0] <= '9' and '0' <= text[1] <= '9')
+  claim if result is some(number) { number == number_at(text, 0) }
+
+  u8.of(try text.parse_digits(10))
+}
 
 // A run of 28 days. No month is shorter than that, so no day number comes twice in one.
 pub type Window { first: Int } where -1_000_000 <= first <= 3_000_000
@@ -74,12 +89,19 @@ pub fn Window.resolve(self, stamp: Stamp) -> UnixTime? {
 
 // Reads a time such as 071830.
 pub fn Window.read_time(self, text: [u8]) -> UnixTime? {
+  claim every at: UnixTime {
+    (result == at) == (text.size == 6 and spells_time(text, at, @first))
+  }
+
   if text.size == 6 { @resolve(try Stamp.parse(text)) } else { none }
 }
 
 // Reads a period such as 3118/0124, which is none unless it ends after it starts.
 pub fn Window.read_period(self, text: [u8]) -> Period? {
   claim if result is some(period) { period.is_whole_hours() }
+  claim every period: Period {
+    (result == period) == spells_period_from(text, period, @first)
+  }
 
   if not looks_like_period(text) { return none }
   start = try @resolve(try Stamp.parse(text[..4]))
@@ -90,6 +112,9 @@ pub fn Window.read_period(self, text: [u8]) -> Period? {
 // Reads a forecast's valid period. The arrival date places its start, and the start places its end.
 pub fn read_valid_period(text: [u8], arrival: Date) -> Period? {
   claim if result is some(period) { period.is_whole_hours() }
+  claim every period: Period {
+    (result == period) == spells_valid_period(text, period, arrival)
+  }
 
   if not looks_like_period(text) { return none }
   start = try Window.for_arrival(arrival).resolve(try Stamp.parse(text[..4]))
@@ -98,6 +123,8 @@ pub fn read_valid_period(text: [u8], arrival: Date) -> Period? {
 
 // Whether the text has a period's shape, even if its numbers make no sense.
 pub fn looks_like_period(text: [u8]) -> Bool {
+  claim result == has_period_shape(text)
+
   text.size == 9 and text[4] == '/' and is_digits(text[..4]) and is_digits(text[5..])
 }
 

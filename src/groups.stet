@@ -25,7 +25,13 @@ fn is_blank(byte: u8) -> Bool { byte <= ' ' or byte == 0x7f }
 
 // Finds the groups. The = that ends a forecast is one of its own, even with no space before it.
 pub fn split(bulletin: [u8]) -> List<Span> {
-  claim every span in result { span.end <= bulletin.size }
+  claim every span in result { is_group(bulletin, span) }
+  claim every index in 1..result.size { result[index - 1].end <= result[index].start }
+
+  // No byte is lost.
+  claim every at, byte in bulletin {
+    is_space(byte) or any span in result { span.start <= at < span.end }
+  }
 
   var spans = List<Span>(), start: Size = 0
   for at, byte in bulletin {
@@ -38,6 +44,24 @@ pub fn split(bulletin: [u8]) -> List<Span> {
 
   if start < bulletin.size { spans.push(Span { start, end: bulletin.size }) }
   spans
+}
+
+// A group is an =, or all that lies between two spaces or = signs.
+spec fn is_group(bulletin: [u8], span: Span) -> Bool {
+  if span.end > bulletin.size { return false }
+  if bulletin[span.start] == '=' { return span.end == span.start + 1 }
+  every at in span.start..span.end { not is_break(bulletin[at]) }
+    and (span.start == 0 or is_break(bulletin[span.start - 1]))
+    and (span.end == bulletin.size or is_break(bulletin[span.end]))
+}
+
+spec fn is_space(byte: u8) -> Bool { byte is 0..=32 | 127 }
+spec fn is_break(byte: u8) -> Bool { is_space(byte) or byte == '=' }
+
+// The text of each of these groups, in capitals.
+pub spec fn words_of(bulletin: [u8], spans: [Span]) -> [[u8]] {
+  upper = bulletin.map(byte => byte.upper_ascii())
+  spans.map(span => if span.end <= upper.size { upper[span.start..span.end] } else { [] })
 }
 
 // Every group starts out as unknown, so one that a reader overlooks is reported and not lost.

@@ -1,7 +1,10 @@
 // Reads the start of a forecast, such as TAF AMD KJFK 311730Z 3118/0124.
 
 import time { Date }
-import ./calendar { Period, UnixTime, Window, looks_like_period, read_valid_period }
+import ./calendar {
+  Period, UnixTime, Window, has_period_shape, looks_like_period, read_valid_period,
+  spells_valid_period,
+}
 import ./groups { Verdicts }
 import ./sections { is_marker }
 
@@ -45,6 +48,8 @@ pub fn read_header(words: [[u8]], arrival: Date, edit verdicts: Verdicts) -> (He
     fails Problem {
   require words.size <= verdicts.size()
   claim if succeeds { result.0.valid.is_whole_hours() and result.1 <= words.size }
+  claim if succeeds { gives_valid_period(words, result.0.valid, arrival) }
+  claim if has_plain_header(words, arrival) { succeeds }
 
   // A feed's own heading may come first, and may look like an airport and a time. So the header is
   // found by its valid period, and read backward from there.
@@ -84,6 +89,27 @@ pub fn read_header(words: [[u8]], arrival: Date, edit verdicts: Verdicts) -> (He
 
   if end < words.size and words[end] == "CNL" { fail :canceled(header) }
   (header, end)
+}
+
+// Whether this is what the first group with a period's shape spells.
+pub spec fn gives_valid_period(words: [[u8]], valid: Period, arrival: Date) -> Bool {
+  any at, word in words {
+    spells_valid_period(word, valid, arrival)
+      and every earlier in 0..at { not has_period_shape(words[earlier]) }
+  }
+}
+
+// Whether the groups begin as TAF KJFK 311730Z 3118/0124 does, with a period that fits the arrival
+// date, and nothing withdraws the forecast.
+pub spec fn has_plain_header(words: [[u8]], arrival: Date) -> Bool {
+  words.size >= 4
+    and words[0] == "TAF"
+    and words[1].size == 4
+    and every c in words[1] { 'A' <= c <= 'Z' }
+    and words[2].size == 7
+    and '0' <= words[2][0] <= '9'
+    and any valid: Period { spells_valid_period(words[3], valid, arrival) }
+    and every word in words { word != "NIL" and word != "CNL" }
 }
 
 // Returns the index of the valid period, or of the NIL that stands in for it.
