@@ -3,10 +3,27 @@
 import ../taf { Arrival, decode }
 import ../src/conditions { Conditions }
 
-// The forecast covers the eight hours from 20:00 on 28 February 2027.
-type HalfHour = Int where 0 <= it < 16
-type StartHour = Int where 0 <= it < 8
-type Length = Int where 1 <= it <= 4
+// A forecast starts near the end of a month, at some hour of one of its last three days.
+data Setting {
+  year: Year,
+  month: Month,
+  hours_left_in_month: HoursLeft,
+  length: ValidHours,
+  days_late: DaysLate,
+  // Whether a period that ends at midnight says hour 24 of the day before.
+  uses_hour_24: Bool,
+}
+
+type Year = Int where 2023 <= it <= 2101
+type Month = Int where 1 <= it <= 12
+type HoursLeft = Int where 1 <= it <= 72
+type ValidHours = Int where 1 <= it <= 30
+type DaysLate = Int where -2 <= it <= 25
+
+// Sections are placed from the start of the forecast, and wrap around to stay inside it.
+type HalfHour = Int where 0 <= it < 60
+type StartHour = Int where 0 <= it < 30
+type Length = Int where 1 <= it <= 12
 
 // Which of wind, visibility, weather and cloud a section names.
 type Named = [Bool; 4]
@@ -44,19 +61,63 @@ fn sources_of(conditions: Conditions) -> Sources {
   ]
 }
 
-fn stamp(hour: Int) -> Text {
-  if hour < 4 { "28{20 + hour}" } else { "010{hour - 4}" }
+// The calendar is counted here by hand, without the library's.
+fn days_in(year: Int, month: Int) -> Int {
+  is_leap = year % 4 == 0 and (year % 100 != 0 or year % 400 == 0)
+  [31, if is_leap { 29 } else { 28 }, 31, 30, 31, 30, 31, 31, 30, 31, 30, 31][month - 1]
 }
 
-fn written(number: Int, change: Change) -> Text {
+// The start of the forecast, in hours from the start of its month.
+fn Setting.first_hour(self) -> Int { days_in(@year, @month) * 24 - @hours_left_in_month }
+
+fn Setting.unix_start(self) -> Int {
+  var days = 0
+  for year in 1970..@year { days += 337 + days_in(year, 2) }
+  for month in 1..@month { days += days_in(@year, month) }
+  (days * 24 + @first_hour()) * 3600
+}
+
+// The date that's this many days after the first of the month.
+fn Setting.date(self, days: Int) -> Arrival {
+  length = days_in(@year, @month)
+  if days < length { return Arrival { year: @year, month: @month, day: days + 1 } }
+  Arrival { year: @year + @month / 12, month: @month % 12 + 1, day: days - length + 1 }
+}
+
+fn Setting.stamp(self, hour: Int) -> Text {
+  in_month = @first_hour() + hour
+  "{@date(in_month / 24).day.zero_pad(2)}{(in_month % 24).zero_pad(2)}"
+}
+
+fn Setting.period(self, start: Int, length: Int) -> Text {
+  end = start + length
+  if @uses_hour_24 and (@first_hour() + end) % 24 == 0 {
+    return "{@stamp(start)}/{@stamp(end - 1).first_bytes(2)}24"
+  }
+
+  "{@stamp(start)}/{@stamp(end)}"
+}
+
+fn Setting.fitted(self, change: Change) -> Change {
   match change {
-    :from(half, named) => "FM{stamp(half / 2)}{(half % 2 * 30).zero_pad(2)} {groups(number, named)}"
-    :becoming(start, length, named) =>
-      "BECMG {stamp(start)}/{stamp(start + length)} {groups(number, named)}"
-    :temporary(start, length, named) =>
-      "TEMPO {stamp(start)}/{stamp(start + length)} {groups(number, named)}"
+    :from(half, named) => :from(half % (@length * 2), named)
+    :becoming(start, length, named) => :becoming(start % @length, length, named)
+    :temporary(start, length, named) => :temporary(start % @length, length, named)
   }
 }
+
+fn written(setting: Setting, number: Int, change: Change) -> Text {
+  match change {
+    :from(half, named) =>
+      "FM{setting.stamp(half / 2)}{(half % 2 * 30).zero_pad(2)} {groups(number, named)}"
+    :becoming(start, length, named) =>
+      "BECMG {setting.period(start, length)} {groups(number, named)}"
+    :temporary(start, length, named) =>
+      "{temporary_markers[number % 4]} {setting.period(start, length)} {groups(number, named)}"
+  }
+}
+
+const temporary_markers = ["TEMPO", "INTER", "PROB30", "PROB40 TEMPO"]
 
 fn overlay(base: Sources, number: Int, named: Named) -> Sources {
   var sources = base
@@ -68,9 +129,9 @@ fn overlay(base: Sources, number: Int, named: Named) -> Sources {
 }
 
 // Returns each hour's prevailing conditions, followed by its possible ones.
-fn model(opening: Named, changes: [Change]) -> List<List<Sources>> {
+fn model(hour_count: Int, opening: Named, changes: [Change]) -> List<List<Sources>> {
   var now = overlay([0; 4], 1, opening), running = Set<Int>(), hours = List<List<Sources>>()
-  for half in 0..16 {
+  for half in 0..hour_count * 2 {
     for index, change in changes {
       if change is :becoming(start, length, named)
           and (start + length) * 2 == half
@@ -113,14 +174,17 @@ fn model(opening: Named, changes: [Change]) -> List<List<Sources>> {
   hours
 }
 
-test "the timeline agrees with the model" (opening: Named, drawn: List<Change>) {
+fn expect_agreement(setting: Setting, opening: Named, drawn: [Change]) {
   // There are only so many kinds of weather to tell the sections apart by.
-  changes = drawn.first_items(weather_codes.size - 1)
-  var text = "TAF EDDF 281900Z 2820/0104 {groups(1, opening)}"
-  for index, change in changes { text.add("\n  {written(index + 2, change)}") }
+  changes = drawn.first_items(weather_codes.size - 1).map(change => setting.fitted(change))
+  valid = setting.period(0, setting.length)
+  var text = "TAF EDDF {setting.stamp(-1)}00Z {valid} {groups(1, opening)}"
+  for index, change in changes { text.add("\n  {written(setting, index + 2, change)}") }
 
-  forecast = decode(text, Arrival { year: 2027, month: 2, day: 28 })
+  forecast = decode(text, setting.date(setting.first_hour() / 24 + setting.days_late))
   expect forecast.unread.is_empty()
+  expect forecast.header.issued == setting.unix_start() - 3600
+  for index, hour in forecast.hours { expect hour.start == setting.unix_start() + index * 3600 }
 
   decoded = forecast.hours.map(hour => {
     var all: List<Sources> = [sources_of(hour.prevailing)]
@@ -128,5 +192,45 @@ test "the timeline agrees with the model" (opening: Named, drawn: List<Change>) 
     all
   })
 
-  expect decoded == model(opening, changes)
+  expect decoded == model(setting.length, opening, changes)
+}
+
+test "the timeline agrees with the model" (setting: Setting, opening: Named, drawn: List<Change>) {
+  expect_agreement(setting, opening, drawn)
+}
+
+// The eight hours from 20:00 on 28 February 2027.
+const february = Setting {
+  year: 2027,
+  month: 2,
+  hours_left_in_month: 4,
+  length: 8,
+  days_late: 0,
+  uses_hour_24: false,
+}
+
+test "it agrees on a short forecast, whose sections often meet" (
+  opening: Named,
+  drawn: List<Change>,
+) {
+  expect_agreement(february, opening, drawn)
+}
+
+test "it agrees across the end of every month, however late the bulletin is" {
+  setting = Setting {
+    year: each(2027, 2028, 2100),
+    month: each(1..=12),
+    hours_left_in_month: 6,
+    length: 30,
+    days_late: each(-2, 0, 1, 25),
+    uses_hour_24: each(false, true),
+  }
+
+  all = [true; 4]
+  expect_agreement(setting, all, [
+    :temporary(2, 4, all),
+    :becoming(5, 2, [true, false, true, false]),
+    :from(17, all),
+    :temporary(20, 10, [false, true, false, true]),
+  ])
 }
