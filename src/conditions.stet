@@ -1,5 +1,7 @@
 // What a section says about the weather, and how that combines with what was already expected.
 
+part conditions_rules
+
 import ./cloud { Layer, Sky }
 import ./visibility { Visibility, unlimited }
 import ./weather { Weather }
@@ -62,6 +64,10 @@ const max_list_size = 8
 // Adds what another group of the same section names. Returns false if they can't both hold.
 pub fn Elements.add(edit self, more: Elements) -> Bool {
   claim result or self == old self
+  claim result or @overlap(more)
+  claim if result {
+    every fact: Fact { @says(fact) == ((old self).says(fact) or more.says(fact)) }
+  }
 
   if @wind is not none and more.wind is not none { return false }
   if @visibility is not none and more.visibility is not none { return false }

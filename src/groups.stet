@@ -71,9 +71,22 @@ pub fn Verdicts.new(count: Size) -> Verdicts { Verdicts { reasons: List.filled(c
 
 pub fn Verdicts.size(self) -> Size { @reasons.size }
 
+// Says of each group whether it's to be reported.
+pub spec fn Verdicts.reported(self) -> [Bool] { @reasons.map(reason => reason is not none) }
+
+pub spec fn Verdicts.differ_only_in(self, other: Verdicts, start: Int, end: Int) -> Bool {
+  @reasons.size == other.reasons.size and every at in 0..@reasons.size {
+    start <= at < end or @reported()[at] == other.reported()[at]
+  }
+}
+
 // Records that the groups from `start` up to `end` were understood.
 pub fn Verdicts.accept(edit self, start: Int, end: Int) {
   require 0 <= start, end <= @size()
+  claim @size() == (old self).size()
+  claim every at in 0..@size() {
+    @reported()[at] == ((old self).reported()[at] and not start <= at < end)
+  }
 
   for index in start..end { @reasons[index] = none }
 }
@@ -81,6 +94,10 @@ pub fn Verdicts.accept(edit self, start: Int, end: Int) {
 // Records why the groups from `start` up to `end` weren't.
 pub fn Verdicts.reject(edit self, start: Int, end: Int, reason: Reason) {
   require 0 <= start, end <= @size()
+  claim @size() == (old self).size()
+  claim every at in 0..@size() {
+    @reported()[at] == ((old self).reported()[at] or start <= at < end)
+  }
 
   for index in start..end { @reasons[index] = reason }
 }

@@ -50,6 +50,7 @@ pub fn read_header(words: [[u8]], arrival: Date, edit verdicts: Verdicts) -> (He
   claim if succeeds { result.0.valid.is_whole_hours() and result.1 <= words.size }
   claim if succeeds { gives_valid_period(words, result.0.valid, arrival) }
   claim if has_plain_header(words, arrival) { succeeds }
+  claim if succeeds { verdicts.differ_only_in(old verdicts, 0, result.1) }
 
   // A feed's own heading may come first, and may look like an airport and a time. So the header is
   // found by its valid period, and read backward from there.

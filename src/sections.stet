@@ -1,7 +1,9 @@
 // Reads the body of a forecast, which is its opening conditions and the sections that change them.
 
+part sections_rules
+
 import ./calendar { Period, Window, is_digits, looks_like_period }
-import ./conditions { Elements }
+import ./conditions { Elements, Fact }
 import ./groups { Verdicts }
 import ./visibility { Visibility }
 
@@ -34,11 +36,16 @@ pub fn read_sections(
   edit verdicts: Verdicts,
 ) -> List<Section> {
   require start <= words.size <= verdicts.size()
+  proved require every at in start..words.size { verdicts.reported()[at] }
+
+  claim verdicts.differ_only_in(old verdicts, start, words.size)
 
   var end = next_marker(words, start)
   opening = read_elements(words[..end], start, edit verdicts)
   var sections: List<Section> = [Section { kind: :initial, period: valid, elements: opening }]
   while end < words.size {
+    invariant start <= end <= words.size and verdicts.differ_only_in(old verdicts, start, end)
+
     marker = end
     first_element = marker_end(words, marker)
     end = next_marker(words, first_element)
@@ -60,12 +67,22 @@ pub fn read_sections(
 
 // Reads one section's groups, from `start` to the end of `words`.
 fn read_elements(words: [[u8]], start: Size, edit verdicts: Verdicts) -> Elements {
-  require words.size <= verdicts.size()
+  require start <= words.size <= verdicts.size()
+  proved require every at in start..words.size { verdicts.reported()[at] }
 
+  claim verdicts.differ_only_in(old verdicts, start, words.size)
+  claim are_read_from(result, words[start..], verdicts.reported()[start..words.size])
+
+  spec groups = words[start..]
   var elements = Elements {}, next = start
   while next < words.size {
+    invariant start <= next <= words.size and not ends_pair(groups, next - start)
+    invariant verdicts.differ_only_in(old verdicts, start, next)
+    invariant are_read_up_to(elements, groups, verdicts.reported()[start..words.size], next - start)
+
     at = next
     (named, size) = parse_element(words[at..])
+    prove named_by(groups, at - start) == named and named_by(groups, at - start + size - 1) == named
     next = at + size
     more = named else continue
     if elements.add(more) {
