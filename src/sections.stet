@@ -2,7 +2,9 @@
 
 part sections_rules
 
-import ./calendar { Period, Window, is_digits, looks_like_period }
+import ./calendar {
+  Period, Window, has_period_shape, is_digits, looks_like_period, spells_minute, spells_period,
+}
 import ./conditions { Elements, Fact }
 import ./groups { Verdicts }
 import ./visibility { Visibility }
@@ -39,12 +41,20 @@ pub fn read_sections(
   proved require every at in start..words.size { verdicts.reported()[at] }
 
   claim verdicts.differ_only_in(old verdicts, start, words.size)
+  claim are_sections_of(result, words, start, valid, verdicts.reported())
 
   var end = next_marker(words, start)
   opening = read_elements(words[..end], start, edit verdicts)
   var sections: List<Section> = [Section { kind: :initial, period: valid, elements: opening }]
+  spec var places: [Place] = [Place { marker: start, first: start, end }]
   while end < words.size {
     invariant start <= end <= words.size and verdicts.differ_only_in(old verdicts, start, end)
+    invariant end == words.size or is_marker_piece(words[end])
+    invariant every place in places { place.end <= end }
+    invariant places.size <= end + 1
+    invariant are_placed(sections, places, words, start, valid, verdicts.reported())
+    invariant leave_out_only_reported(places, start, end, verdicts.reported())
+    invariant miss_no_marker(places, words, start, end, valid)
 
     marker = end
     first_element = marker_end(words, marker)
@@ -60,6 +70,7 @@ pub fn read_sections(
     verdicts.accept(marker, first_element)
     elements = read_elements(words[..end], first_element, edit verdicts)
     sections.push(Section { ..section, elements })
+    spec places += [Place { marker, first: first_element, end }]
   }
 
   sections
@@ -114,6 +125,8 @@ fn parse_element(words: [[u8]]) -> (Elements?, Size) {
 // Whether a section starts here, even one that can't be read. A period that follows no keyword
 // shows that the keyword was garbled.
 pub fn is_marker(word: [u8]) -> Bool {
+  claim result == is_marker_piece(word)
+
   word.starts_with("PROB") or is_change_keyword(word) or looks_like_period(word)
 }
 
@@ -144,6 +157,8 @@ fn is_change_keyword(word: [u8]) -> Bool {
 fn next_marker(words: [[u8]], start: Size) -> Size {
   require start <= words.size
   claim start <= result <= words.size
+  claim every at in start..result { not is_marker_piece(words[at]) }
+  claim result == words.size or is_marker_piece(words[result])
 
   for at in start..words.size {
     if is_marker(words[at]) { return at }
@@ -167,6 +182,11 @@ fn marker_end(words: [[u8]], start: Size) -> Size {
 
 // Returns the section that this marker opens, with no elements yet.
 fn parse_marker(marker: [[u8]], valid: Period) -> Section? {
+  claim if result is some(section) { spells_marker(marker, section, valid) }
+  claim if result is none {
+    every section: Section { not spells_marker(marker, section, valid) }
+  }
+
   match marker {
     [word] => parse_from(word, valid)
     ["BECMG", period] => during(:becoming, none, period, valid)
@@ -189,6 +209,8 @@ fn during(kind: Kind, percent: u8?, word: [u8], valid: Period) -> Section? {
 }
 
 fn parse_percent(word: [u8]) -> u8? {
+  claim every percent: u8 { (result == percent) == spells_odds(word, percent) }
+
   digits = try word.strip_prefix("PROB")
   if digits.size == 2 { u8.of(try digits.parse_digits(10)) } else { none }
 }

@@ -3,8 +3,141 @@
 
 part of sections
 
+// Where a section is written. Its marker runs up to `first`, and its other groups up to `end`.
+pub data Place { marker: Size, first: Size, end: Size }
+
+// Whether these are the sections of the body that runs from `start` to the end of `words`.
+pub spec fn are_sections_of(
+  sections: [Section],
+  words: [[u8]],
+  start: Int,
+  valid: Period,
+  reported: [Bool],
+) -> Bool {
+  any places: List<Place> {
+    are_placed(sections, places, words, start, valid, reported)
+      and leave_out_only_reported(places, start, words.size, reported)
+      and miss_no_marker(places, words, start, words.size, valid)
+  }
+}
+
+// The opening conditions come first. Then the sections are in the bulletin's order, and each has
+// the kind and the period that its marker gives.
+spec fn are_placed(
+  sections: [Section],
+  places: [Place],
+  words: [[u8]],
+  start: Int,
+  valid: Period,
+  reported: [Bool],
+) -> Bool {
+  0 < sections.size == places.size
+    and sections[0].kind is :initial
+    and sections[0].period == valid
+    and sections[0].percent is none
+    and places[0].marker == start == places[0].first
+    and every index, place in places { fills(sections[index].elements, place, words, reported) }
+    and every index in 1..places.size {
+      place = places[index]
+      places[index - 1].end <= place.marker
+        and spells_marker(words[place.marker..place.first], sections[index], valid)
+    }
+}
+
+// A section's groups are all those from its marker to the next one, even if that one is garbled.
+// So a temporary section's groups never get into a lasting one.
+spec fn fills(elements: Elements, place: Place, words: [[u8]], reported: [Bool]) -> Bool {
+  place.marker <= place.first <= place.end <= words.size <= reported.size
+    and every at in place.marker..place.first { not reported[at] }
+    and every at in place.first..place.end { not is_marker_piece(words[at]) }
+    and (place.end == words.size or is_marker_piece(words[place.end]))
+    and are_read_from(elements, words[place.first..place.end], reported[place.first..place.end])
+}
+
+// A group that's in no section is reported.
+spec fn leave_out_only_reported(places: [Place], start: Int, end: Int, reported: [Bool]) -> Bool {
+  0 <= start and end <= reported.size and every at in start..end {
+    reported[at] or any place in places { place.marker <= at < place.end }
+  }
+}
+
+// A sound marker always opens a section, unless a PROB before it or a period after it could be
+// part of it.
+spec fn miss_no_marker(
+  places: [Place],
+  words: [[u8]],
+  start: Int,
+  end: Int,
+  valid: Period,
+) -> Bool {
+  every marker in start..end {
+    every first in marker + 1..=words.size {
+      if is_sound_marker(words, marker, first, valid) {
+        any place in places { place.marker == marker and place.first == first }
+      }
+    }
+  }
+}
+
+spec fn is_sound_marker(words: [[u8]], marker: Int, first: Int, valid: Period) -> Bool {
+  0 <= marker < first <= words.size
+    and (marker == 0 or not words[marker - 1].starts_with("PROB"))
+    and (first == words.size or not has_period_shape(words[first]))
+    and any section: Section { spells_marker(words[marker..first], section, valid) }
+}
+
+// Whether these groups are the marker of a section with this kind, period and percent.
+spec fn spells_marker(marker: [[u8]], section: Section, valid: Period) -> Bool {
+  Section { kind, period, percent, .. } = section
+  last = marker.last() else return false
+  if kind is :from {
+    return marker.size == 1
+      and percent is none
+      and last.starts_with("FM")
+      and spells_minute(last[2..], period.start, valid.start)
+      and valid.start <= period.start
+      and period.end == valid.end
+  }
+
+  has_keywords = match (kind, percent) {
+    (:becoming, none) => marker.size == 2 and marker[0] == "BECMG"
+    (:temporary, none) => marker.size == 2 and marker[0] is "TEMPO" | "INTER"
+    (:temporary, some(odds)) =>
+      marker.size == 3 and spells_odds(marker[0], odds) and marker[1] is "TEMPO" | "INTER"
+    (:chance, some(odds)) => marker.size == 2 and spells_odds(marker[0], odds)
+    else => false
+  }
+
+  has_keywords
+    and spells_period(last, period, valid.start)
+    and period.start < valid.end
+    and valid.start < period.end
+}
+
+spec fn spells_odds(word: [u8], percent: Int) -> Bool {
+  word.size == 6
+    and word.starts_with("PROB")
+    and '0' <= word[4] <= '9'
+    and '0' <= word[5] <= '9'
+    and percent == (Int(word[4]) - 48) * 10 + Int(word[5]) - 48
+}
+
+// Whether the group is part of a marker, sound or garbled, as NOTES.md lists them.
+spec fn is_marker_piece(word: [u8]) -> Bool {
+  ends_in_time = word.size >= 7 and every c in word[word.size - 6..] { '0' <= c <= '9' }
+  has_period_shape(word)
+    or word.starts_with("PROB")
+    or word.starts_with("TEMPO")
+    or word.starts_with("INTER")
+    or word.starts_with("BECMG")
+    or word is "FM" | "F" | "TE" | "TEM" | "WND"
+    or (word.starts_with("FM") and any c in word { '0' <= c <= '9' })
+    or (ends_in_time and (word.size <= 8 or word[word.size - 7] == 'M'))
+}
+
 // Whether these are the elements of a section with these groups.
-pub spec fn are_read_from(elements: Elements, groups: [[u8]], reported: [Bool]) -> Bool {
+spec fn are_read_from(elements: Elements, groups: [[u8]], reported: [Bool]) -> Bool {
+  opaque
   are_read_up_to(elements, groups, reported, groups.size)
 }
 
