@@ -4,9 +4,9 @@
 must not panic
 
 import time
-import ./src/bulletin { Bulletin }
+import ./src/bulletin { Bulletin, accounts_for_all }
 import ./src/conditions { Conditions, Elements }
-import ./src/groups { Unread, split, words_of }
+import ./src/groups { Unread, has_no_overlap, is_at, listed_in, split, words_of }
 import ./src/header { Header, Problem, gives_valid_period, has_plain_header }
 import ./src/sections { Section }
 import ./src/summary { summarize }
@@ -30,7 +30,8 @@ pub data Forecast {
 
 // Decodes one bulletin, which may hold any bytes. The result doesn't point into it.
 export fn decode(bulletin: [u8], arrival: Arrival) -> Forecast fails Problem {
-  spec words = words_of(bulletin, split(bulletin))
+  spec spans = split(bulletin)
+  spec words = words_of(bulletin, spans)
   spec arrived = time.Date.of(arrival.year, arrival.month, arrival.day)
 
   claim terminates
@@ -63,6 +64,18 @@ export fn decode(bulletin: [u8], arrival: Arrival) -> Forecast fails Problem {
 
   claim if succeeds {
     every hour in result.hours { has_exact_possibilities(result.sections, hour) }
+  }
+
+  // The header and the sections are what the groups say, and every other group is reported.
+  claim if succeeds {
+    accounts_for_all(words, result.header, result.sections, listed_in(result.unread, spans))
+  }
+
+  // Each report is of one whole group, and they're in the bulletin's order.
+  claim if succeeds {
+    has_no_overlap(result.unread) and every group in result.unread {
+      any span in spans { is_at(group, span) }
+    }
   }
 
   // C can use the positions without checking them.

@@ -1,12 +1,15 @@
 // Reads a whole bulletin into its header, its sections and the groups that are left over.
 
+part bulletin_rules
+
 import time { Date }
 import ./calendar { is_digits }
-import ./groups { Unread, Verdicts, split, words_of }
+import ./groups { Unread, Verdicts, has_no_overlap, is_at, listed_in, split, words_of }
 import ./header {
-  Header, Problem, gives_valid_period, has_plain_header, parse_station, read_header,
+  Header, Problem, gives_valid_period, has_plain_header, is_header_of, is_station, parse_station,
+  read_header,
 }
-import ./sections { Section, read_sections }
+import ./sections { Section, are_sections_of, read_sections }
 
 pub data Bulletin { header: Header, sections: List<Section>, unread: List<Unread> }
 
@@ -19,6 +22,16 @@ pub fn Bulletin.read(text: [u8], arrival: Date) -> Bulletin fails Problem {
     every group in result.unread { group.size > 0 and group.offset + group.size <= text.size }
   }
 
+  claim if succeeds {
+    accounts_for_all(written, result.header, result.sections, listed_in(result.unread, split(text)))
+  }
+
+  claim if succeeds {
+    has_no_overlap(result.unread) and every group in result.unread {
+      any span in split(text) { is_at(group, span) }
+    }
+  }
+
   spans = split(text)
   upper = text.upper_ascii()
   words = spans.map(span => upper[span.start..span.end])
@@ -28,13 +41,21 @@ pub fn Bulletin.read(text: [u8], arrival: Date) -> Bulletin fails Problem {
   (header, body_start) = read_header(words, arrival, edit verdicts)
   body_end = find_body_end(words, body_start)
   sections = read_sections(words[..body_end], body_start, header.valid, edit verdicts)
+  spec after_body = verdicts.reported()
   read_tail(words, body_end, edit verdicts)
+  spec reported = verdicts.reported()
+  prove reported[..body_end] == after_body[..body_end]
+  prove is_header_of(header, words, body_start, reported)
+  prove are_sections_of(sections, words[..body_end], body_start, header.valid, reported[..body_end])
+  prove accounts_for_all(words, header, sections, reported)
   Bulletin { header, sections, unread: verdicts.unread(spans) }
 }
 
 fn find_body_end(words: [[u8]], start: Size) -> Size {
   require start <= words.size
   claim start <= result <= words.size
+  claim every at in start..result { not ends_body(words, at) }
+  claim result == words.size or ends_body(words, result)
 
   for at in start..words.size {
     if words[at] == "=" or starts_remarks(words[at]) or starts_forecast(words[at..]) { return at }
@@ -64,6 +85,8 @@ fn starts_forecast(words: [[u8]]) -> Bool {
 // Accounts for the groups from `start` on, which come after the last section.
 fn read_tail(words: [[u8]], start: Size, edit verdicts: Verdicts) {
   require start <= words.size <= verdicts.size()
+  claim verdicts.differ_only_in(old verdicts, start, words.size)
+  claim every at in start..words.size { verdicts.reported()[at] or words[at] == "=" }
 
   var end = start
   while end < words.size and words[end] != "=" and not starts_forecast(words[end..]) { end += 1 }

@@ -26,7 +26,7 @@ fn is_blank(byte: u8) -> Bool { byte <= ' ' or byte == 0x7f }
 // Finds the groups. The = that ends a forecast is one of its own, even with no space before it.
 pub fn split(bulletin: [u8]) -> List<Span> {
   claim every span in result { is_group(bulletin, span) }
-  claim every index in 1..result.size { result[index - 1].end <= result[index].start }
+  claim are_in_order(result)
 
   // No byte is lost.
   claim every at, byte in bulletin {
@@ -57,6 +57,27 @@ spec fn is_group(bulletin: [u8], span: Span) -> Bool {
 
 spec fn is_space(byte: u8) -> Bool { byte is 0..=32 | 127 }
 spec fn is_break(byte: u8) -> Bool { is_space(byte) or byte == '=' }
+
+spec fn are_in_order(spans: [Span]) -> Bool {
+  every later, span in spans {
+    every earlier in 0..later { spans[earlier].end <= span.start }
+  }
+}
+
+// Says of each group whether the list gives its exact position.
+pub spec fn listed_in(unread: [Unread], spans: [Span]) -> [Bool] {
+  spans.map(span => any group in unread { is_at(group, span) })
+}
+
+pub spec fn is_at(group: Unread, span: Span) -> Bool {
+  group.offset == span.start and group.offset + group.size == span.end
+}
+
+pub spec fn has_no_overlap(unread: [Unread]) -> Bool {
+  every at in 1..unread.size {
+    unread[at - 1].offset + unread[at - 1].size <= unread[at].offset
+  }
+}
 
 // The text of each of these groups, in capitals.
 pub spec fn words_of(bulletin: [u8], spans: [Span]) -> [[u8]] {
@@ -105,9 +126,12 @@ pub fn Verdicts.reject(edit self, start: Int, end: Int, reason: Reason) {
 pub fn Verdicts.unread(self, spans: [Span]) -> List<Unread> {
   require spans.size == @size()
   claim every group in result {
-    any span in spans {
-      group.offset == span.start and group.offset + group.size == span.end
-    }
+    any span in spans { is_at(group, span) }
+  }
+
+  // The list has just the groups that weren't accepted, once each and in order.
+  claim if are_in_order(spans) {
+    listed_in(result, spans) == @reported() and has_no_overlap(result)
   }
 
   var unread = List<Unread>()

@@ -1,9 +1,11 @@
 // Reads the start of a forecast, such as TAF AMD KJFK 311730Z 3118/0124.
 
+part header_rules
+
 import time { Date }
 import ./calendar {
-  Period, UnixTime, Window, has_period_shape, looks_like_period, read_valid_period,
-  spells_valid_period,
+  Period, UnixTime, Window, has_period_shape, looks_like_period, read_valid_period, spells_minute,
+  spells_period, spells_valid_period,
 }
 import ./groups { Verdicts }
 import ./sections { is_marker }
@@ -51,6 +53,7 @@ pub fn read_header(words: [[u8]], arrival: Date, edit verdicts: Verdicts) -> (He
   claim if succeeds { gives_valid_period(words, result.0.valid, arrival) }
   claim if has_plain_header(words, arrival) { succeeds }
   claim if succeeds { verdicts.differ_only_in(old verdicts, 0, result.1) }
+  claim if succeeds { is_header_of(result.0, words, result.1, verdicts.reported()) }
 
   // A feed's own heading may come first, and may look like an airport and a time. So the header is
   // found by its valid period, and read backward from there.
@@ -92,27 +95,6 @@ pub fn read_header(words: [[u8]], arrival: Date, edit verdicts: Verdicts) -> (He
   (header, end)
 }
 
-// Whether this is what the first group with a period's shape spells.
-pub spec fn gives_valid_period(words: [[u8]], valid: Period, arrival: Date) -> Bool {
-  any at, word in words {
-    spells_valid_period(word, valid, arrival)
-      and every earlier in 0..at { not has_period_shape(words[earlier]) }
-  }
-}
-
-// Whether the groups begin as TAF KJFK 311730Z 3118/0124 does, with a period that fits the arrival
-// date, and nothing withdraws the forecast.
-pub spec fn has_plain_header(words: [[u8]], arrival: Date) -> Bool {
-  words.size >= 4
-    and words[0] == "TAF"
-    and words[1].size == 4
-    and every c in words[1] { 'A' <= c <= 'Z' }
-    and words[2].size == 7
-    and '0' <= words[2][0] <= '9'
-    and any valid: Period { spells_valid_period(words[3], valid, arrival) }
-    and every word in words { word != "NIL" and word != "CNL" }
-}
-
 // Returns the index of the valid period, or of the NIL that stands in for it.
 fn find_valid_period(words: [[u8]]) -> Size? {
   claim if result is some(at) { at < words.size }
@@ -134,6 +116,9 @@ fn labels_start(words: [[u8]]) -> Size {
 }
 
 pub fn parse_station(word: [u8]) -> Text? {
+  claim (result is not none) == is_station(word)
+  claim if result is some(station) { station.bytes == word }
+
   is_code = word.size == 4 and word[0].is_letter() and word.all(c => c.is_letter() or c.is_digit())
   if is_code { try word.utf8() } else { none }
 }

@@ -41,7 +41,7 @@ pub fn read_sections(
   proved require every at in start..words.size { verdicts.reported()[at] }
 
   claim verdicts.differ_only_in(old verdicts, start, words.size)
-  claim are_sections_of(result, words, start, valid, verdicts.reported())
+  claim are_sections_of(result, words, start, valid, verdicts.reported()[..words.size])
 
   var end = next_marker(words, start)
   opening = read_elements(words[..end], start, edit verdicts)
@@ -52,8 +52,8 @@ pub fn read_sections(
     invariant end == words.size or is_marker_piece(words[end])
     invariant every place in places { place.end <= end }
     invariant places.size <= end + 1
-    invariant are_placed(sections, places, words, start, valid, verdicts.reported())
-    invariant leave_out_only_reported(places, start, end, verdicts.reported())
+    invariant are_placed(sections, places, words, start, valid, verdicts.reported()[..words.size])
+    invariant leave_out_only_reported(places, start, end, verdicts.reported()[..words.size])
     invariant miss_no_marker(places, words, start, end, valid)
 
     marker = end

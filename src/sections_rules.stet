@@ -14,6 +14,7 @@ pub spec fn are_sections_of(
   valid: Period,
   reported: [Bool],
 ) -> Bool {
+  opaque
   any places: List<Place> {
     are_placed(sections, places, words, start, valid, reported)
       and leave_out_only_reported(places, start, words.size, reported)

@@ -1,0 +1,31 @@
+// What becomes of each group of a bulletin.
+
+part of bulletin
+
+// Whether each group is in the header, is in a section, is an =, or else is reported.
+pub spec fn accounts_for_all(
+  words: [[u8]],
+  header: Header,
+  sections: [Section],
+  reported: [Bool],
+) -> Bool {
+  reported.size == words.size and any start in 0..=words.size {
+    is_header_of(header, words, start, reported) and any end in start..=words.size {
+      are_sections_of(sections, words[..end], start, header.valid, reported[..end])
+        and every at in start..end { not ends_body(words, at) }
+        and (end == words.size or ends_body(words, end))
+        and every at in end..words.size { reported[at] or words[at] == "=" }
+    }
+  }
+}
+
+// The sections end at an =, a remark, or the start of another forecast.
+spec fn ends_body(words: [[u8]], at: Int) -> Bool {
+  word = words.get(at) else return false
+  if word is "=" | "RMK" | "AMD" | "COR" | "LAST" | "METWATCH" | "TAF" { return true }
+  next = words.get(at + 1) else return false
+  is_station(word)
+    and next.size == 7
+    and next[6] == 'Z'
+    and every c in next[..6] { '0' <= c <= '9' }
+}

@@ -1,0 +1,52 @@
+// How a forecast's header stands to the groups that it was read from.
+
+part of header
+
+// Whether this is what the first group with a period's shape spells.
+pub spec fn gives_valid_period(words: [[u8]], valid: Period, arrival: Date) -> Bool {
+  any at, word in words {
+    spells_valid_period(word, valid, arrival)
+      and every earlier in 0..at { not has_period_shape(words[earlier]) }
+  }
+}
+
+// Whether the groups begin as TAF KJFK 311730Z 3118/0124 does, with a period that fits the arrival
+// date, and nothing withdraws the forecast.
+pub spec fn has_plain_header(words: [[u8]], arrival: Date) -> Bool {
+  words.size >= 4
+    and words[0] == "TAF"
+    and words[1].size == 4
+    and every c in words[1] { 'A' <= c <= 'Z' }
+    and words[2].size == 7
+    and '0' <= words[2][0] <= '9'
+    and any valid: Period { spells_valid_period(words[3], valid, arrival) }
+    and every word in words { word != "NIL" and word != "CNL" }
+}
+
+// Whether the header's groups end at `end`, which is after the valid period and any labels, and
+// each group before that is either in the header or reported.
+pub spec fn is_header_of(header: Header, words: [[u8]], end: Int, reported: [Bool]) -> Bool {
+  end <= words.size <= reported.size
+    and every at in 0..end { reported[at] or is_in_header(words[at], header) }
+    and any period_at in 0..end {
+      every at in 0..end { has_period_shape(words[at]) == (at == period_at) }
+        and not reported[period_at]
+        and every at in period_at + 1..end { words[at] is "AMD" | "COR" }
+    }
+}
+
+spec fn is_in_header(word: [u8], header: Header) -> Bool {
+  digits = if word.last() == 'Z' { word[..word.size - 1] } else { word }
+  word is "TAF" | "RTD"
+    or (word == "AMD" and header.is_amended)
+    or (word == "COR" and header.is_corrected)
+    or (is_station(word) and word == header.station.bytes)
+    or (header.issued is some(issued) and spells_minute(digits, issued, header.valid.start))
+    or spells_period(word, header.valid, header.valid.start)
+}
+
+// A letter, and then three letters or digits.
+pub spec fn is_station(word: [u8]) -> Bool {
+  word.size == 4
+    and every at, c in word { c is 'A'..='Z' | 'a'..='z' or (at > 0 and c is '0'..='9') }
+}
