@@ -90,6 +90,12 @@ test "a from section ends a temporary one that's written before it" {
   expect possible("9999 TEMPO 3122/0102 RA FM010000 8000") == [[], [rain], [rain], [], [], []]
 }
 
+test "a from section doesn't end a temporary one that starts with it or later" {
+  rain = conditions("8000 RA")
+  expect possible("9999 TEMPO 0100/0102 RA FM{each("312300", "010000")} 8000")
+    == [[], [], [], [rain], [rain], []]
+}
+
 test "a from section within an hour is possible in it, however short it is" {
   expect possible("27010KT 9999 FM312215 0500 FG FM312245 8000 TEMPO 3122/3123 RA")[1]
     == [conditions("0500 FG"), conditions("8000"), conditions("8000 RA")]
@@ -113,6 +119,17 @@ test "an arrival date that doesn't exist is refused" {
   expect decode("EGLL 3121/0103 CAVOK", Arrival { year, month, day }) fails :bad_arrival_date
 }
 
+test "each refusal is explained" {
+  (text, why) = each(
+    ("3121/0103 CAVOK", "the bulletin has no airport code before its times"),
+    ("EGLL CAVOK", "the bulletin has no valid period, such as 3118/0124"),
+    ("EGLL 3121/3103", "the valid period runs backward, or doesn't fit the arrival date"),
+    ("EGLL 3121/0103 CNL", "the forecast for EGLL is canceled"),
+  )
+  expect (decode(text, arrival).summary catch problem { explain(problem) }) == why
+}
+
+expect explain(:bad_arrival_date) == "the arrival date isn't a real date"
 expect explain(:missing("EGLL")) == "no forecast was issued for EGLL"
 expect describe(conditions("00000KT 0200 FG")) == "calm; visibility 200 m; fog"
 expect describe(conditions("SKC")) == "clear sky"

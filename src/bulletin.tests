@@ -17,7 +17,13 @@ test "case, line breaks and the closing = make no difference" {
 }
 
 test "remarks aren't read as weather" {
-  remarks = each("RMK FG 0200", "AMD NOT SKED AFT 0200", "LAST NO AMDS AFT 0720 NEXT 0804")
+  remarks = each(
+    "RMK FG 0200",
+    "AMD NOT SKED AFT 0200",
+    "LAST NO AMDS AFT 0720 NEXT 0804",
+    "COR 1745",
+    "METWATCH 0200",
+  )
   expect Bulletin.read("{plain} {remarks}=", arrival).sections
     == Bulletin.read(plain, arrival).sections
   expect unread_of("{plain} {remarks}=") == remarks.words().map(w => "{w}:remark").join(" ")

@@ -62,3 +62,7 @@ expect read_start(each("KJFK 311730Z NIL=", "KJFK 311730Z 3118/0124 NIL=")) fail
 test "a cancellation says what it cancels" {
   expect read_start("TAF KJFK 311730Z 3118/0124 CNL=") fails :canceled(kennedy)
 }
+
+expect read_start("TAF KJFK RTD 311730Z 3118/0124") == (kennedy, 5, [])
+expect read_start("TEMPO 3118/0124 RA") fails :no_valid_period
+expect read_start("{each("", "1JFK ", "KJF ", "KJFKX ")}311730Z 3118/0124") fails :no_station

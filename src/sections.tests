@@ -41,6 +41,8 @@ test "each marker opens a section" {
   ]
 }
 
+expect outline("PROB30 INTER 0100/0102 TS")[1] == (:temporary, 360, 480, 30)
+
 test "a visibility may take two groups" {
   expect sections_of("1 1/2SM")[0].elements.visibility?.meters == 2414
   expect unread_of("1 1/2SM BR") == ""

@@ -24,3 +24,18 @@ test "a summary owns up to what it leaves out" {
     "This leaves out 4 groups that couldn't be read.",
   ]
 }
+
+test "a single unread group is counted, and another airport's aren't" {
+  expect summary_of("EGLL 3106/3112 SKC CLR= EGKK 3106/3112 XYZ").last()
+    == "This leaves out 1 group that couldn't be read."
+}
+
+test "the title says whether it's corrected" {
+  (labels, name) = each(("COR", "Corrected"), ("AMD COR", "Amended and corrected"))
+  expect summary_of("TAF {labels} EGLL 3106/3112 SKC")[0].starts_with("{name} forecast for EGLL")
+}
+
+test "a section's period is given as written, even if a from section cuts it short" {
+  expect summary_of("EGLL 3106/3112 SKC TEMPO 3107/3111 RA FM310900 NSC")[2]
+    == "At times between 07:00 and 11:00 on 31 December: rain."
+}

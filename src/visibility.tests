@@ -19,3 +19,29 @@ test "a garbled visibility is refused" {
   expect Visibility.parse_pair("1", each("2SM", "M1/4SM", "1/2")) is none
   expect Visibility.parse_pair(each("X", "0800"), "1/2SM") is none
 }
+
+test "every distance in meters is read" {
+  for meters in 1..9999 {
+    expect Visibility.parse(meters.zero_pad(4)) == Visibility { meters: u32(meters) }
+  }
+}
+
+fn miles(sixteenths: Int) -> Visibility {
+  meters = (F64(sixteenths) / 16.0 * 1609.344).round().to_int() else panic("it's finite")
+  Visibility { meters: u32(meters), mile_sixteenths: u16(sixteenths) }
+}
+
+test "every distance in miles is read, if its fraction is a proper one of a usual kind" {
+  for whole in 0..=99 { expect Visibility.parse("{whole}SM") == miles(whole * 16) }
+  for below in 0..=20 {
+    for above in 0..=20 {
+      fraction = "{above}/{below}SM"
+      if [2, 4, 8, 16].has(below) and 0 < above < below {
+        expect Visibility.parse(fraction) == miles(above * 16 / below)
+        expect Visibility.parse_pair("2", fraction) == miles(32 + above * 16 / below)
+      } else {
+        expect Visibility.parse(fraction) is none and Visibility.parse_pair("2", fraction) is none
+      }
+    }
+  }
+}

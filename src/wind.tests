@@ -19,3 +19,18 @@ test "a garbled wind is refused" {
   expect Wind.parse(each("37010KT", "2705KT", "27010", "KT", "27010GKT", "27020G10KT")) is none
   expect Wind.parse(each("2701000KT", "27O10KT", "270+5KT", "/////KT", "WS020/27040KT")) is none
 }
+
+test "every direction and speed is read, and is rounded to the nearest knot" {
+  for degrees in 0..=999 {
+    expect Wind.parse("{degrees.zero_pad(3)}01KT")?.degrees
+      == if degrees <= 360 { u16(degrees) } else { none }
+  }
+
+  (unit, knots_each) = each(("KT", 1.0), ("MPS", 3.6 / 1.852), ("KMH", 1.0 / 1.852))
+  for speed in 0..=999 {
+    digits = speed.zero_pad(2)
+    wind = Wind.parse("270{digits}G{digits}{unit}") else panic("it's a real wind")
+    expect F64(wind.knots) == (F64(speed) * knots_each).round()
+    expect wind.gust_knots == wind.knots
+  }
+}

@@ -46,3 +46,32 @@ test "cloud" {
 
 expect words("CAVOK") == "visibility over 10 km; no significant weather; no significant cloud"
 expect words("") == "no details"
+
+test "each point of the compass has the directions that are nearest to it" {
+  (first, last, point) = each(
+    (0, 22, "north"),
+    (23, 67, "northeast"),
+    (68, 112, "east"),
+    (113, 157, "southeast"),
+    (158, 202, "south"),
+    (203, 247, "southwest"),
+    (248, 292, "west"),
+    (293, 337, "northwest"),
+    (338, 360, "north"),
+  )
+  for degrees in first..=last {
+    expect words("{degrees.zero_pad(3)}10KT") == "wind from the {point} at 10 knots"
+  }
+}
+
+test "each kind of weather has its words" {
+  expect words("DZ RA SN SG IC PL GR GS")
+    == "drizzle, rain, snow, snow grains, ice crystals, ice pellets, hail, small hail"
+  expect words("UP BR FG FU VA DU SA HZ")
+    == "precipitation, mist, fog, smoke, volcanic ash, dust, sand, haze"
+  expect words("PY PO SQ SS DS") == "spray, dust whirls, squalls, sandstorm, dust storm"
+  expect words("MIFG PRFG DRSN") == "shallow fog, partial fog, drifting snow"
+}
+
+expect words("1000") == "visibility 1 km"
+expect words("3/16SM") == "visibility 3/16 mile"
