@@ -26,7 +26,7 @@ pub proof fn from_replaces_everything(sections: [Section], from: Size, at: UnixT
 }
 
 // Nor do the earlier conditions ever come back, whatever other sections there are. Each element
-// comes from the from section, or from a lasting change that's no earlier.
+// comes from the from section, or from a lasting change that's no earlier and wasn't cut short.
 pub proof fn nothing_outlasts_from(
   sections: [Section],
   from: Size,
@@ -37,6 +37,7 @@ pub proof fn nothing_outlasts_from(
 
   claim any source, section in sections {
     has_set(section, element, at)
+      and not is_replaced(sections, source, at)
       and (source == from or comes_before(sections, from, source))
       and agree_on(element, prevailing_at(sections, at), stated_by(section))
   }
