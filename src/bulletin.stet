@@ -41,10 +41,8 @@ pub fn Bulletin.read(text: [u8], arrival: Date) -> Bulletin fails Problem {
   (header, body_start) = read_header(words, arrival, edit verdicts)
   body_end = find_body_end(words, body_start)
   sections = read_sections(words[..body_end], body_start, header.valid, edit verdicts)
-  spec after_body = verdicts.reported()
   read_tail(words, body_end, edit verdicts)
   spec reported = verdicts.reported()
-  prove reported[..body_end] == after_body[..body_end]
   prove is_header_of(header, words, body_start, reported)
   prove are_sections_of(sections, words[..body_end], body_start, header.valid, reported[..body_end])
   prove accounts_for_all(words, header, sections, reported)

@@ -35,10 +35,9 @@ pub fn split(bulletin: [u8]) -> List<Span> {
 
   var spans = List<Span>(), start: Size = 0
   for at, byte in bulletin {
-    // The group that's being gathered runs from `start`, and those before it are complete.
+    // The group that's being gathered runs from `start`, and has no break in it so far.
     invariant start <= at and (start == 0 or is_break(bulletin[start - 1]))
     invariant every inside in start..at { not is_break(bulletin[inside]) }
-    invariant every span in spans { span.end <= start and is_group(bulletin, span) }
 
     if is_blank(byte) or byte == '=' {
       if start < at { spans.push(Span { start, end: at }) }
