@@ -9,11 +9,13 @@ SPEC.md leaves these open. Each has the answer that the library gives today.
   of the hour. The new conditions are possible in that hour, and prevail from the next.
 - **Does a 'from' section end a temporary or becoming section that's still running?** Yes, if that
   section is written before it. One that's written after it runs on, since some countries list all
-  their temporary sections last.
+  their temporary sections last. So does one that starts with the 'from' section or later.
 - **How late can a bulletin be?** Its valid period is taken to start between 25 days before the
   arrival date and 2 days after. Those 28 days never hold a day number twice.
 - **Can a bulletin hold several airports?** Only the first forecast is decoded. The groups of the
-  others are reported as unread, so the caller can decode again from the first of those.
+  others are reported as unread, so the caller can decode again from the first of those. The next
+  forecast is known by an = or TAF before it, or by an airport code and a time that ends in Z. With
+  none of those, its 'from', 'becoming' and temporary sections are taken for the first airport's.
 
 ## Rules that must always hold
 1. The timeline has every hour of the valid period exactly once, in order, and no other hour.
@@ -32,8 +34,9 @@ SPEC.md leaves these open. Each has the answer that the library gives today.
 - NIL and CNL bulletins give no timeline. They're problems that name the airport.
 - A section whose marker or time is garbled, or that lies wholly outside the valid period, is left
   out, and all its groups are reported. The conditions before it carry on.
-- A piece of a marker counts as a garbled one: a period with no keyword, a group that ends in M and
-  six digits or has one or two characters before them, and F, TE or TEM alone.
+- These count as garbled markers: a period with no keyword; any other group that begins with PROB,
+  TEMPO, INTER or BECMG, or begins with FM and has a digit; one that ends in six digits, with an M
+  or just one or two characters before them; and F, FM, TE or TEM alone.
 - A second wind in one section is taken for a lost marker, and the rest of that section is reported.
   So is a military WND note.
 - Of two other groups that contradict each other in a section, the first holds and the second is

@@ -61,24 +61,64 @@ PROB sections. Anything else is reported as unread, including temperatures, wind
 [NOTES.md](NOTES.md) has the choices that it makes where a bulletin is unclear.
 
 ## What's proved
-For any bytes and any arrival date:
-- Decoding ends, and never panics. It can still run out of memory.
-- The timeline has each hour of the decoded valid period exactly once, in order.
-- Every unread position lies inside the bulletin.
-- A day number resolves to the one date that has it, among the 28 days that are searched.
+These hold for any bytes and any arrival date. The claims are on `decode` in taf.stet, and their
+terms are in the files named src/*_rules.stet and in src/groups.stet.
 
-For the sections as they were read (src/timeline_rules.stet):
-- Once a 'from' section prevails, nothing is left of the earlier prevailing conditions.
+**The call**
+- Decoding ends, and never panics. It can still run out of memory.
+- A bulletin that begins as `TAF KJFK 311730Z 3118/0124` does gives a forecast, however garbled the
+  rest is, if its period fits a real arrival date and it has no NIL or CNL.
+
+**Times**
+- The valid period is what the first group of that shape says, and starts from 25 days before the
+  arrival date to 2 days after.
+- Its end, and each later section's times, are the ones that are written, on dates from 13 days
+  before its first day to 14 days after.
+- The timeline has each hour of the valid period exactly once, in order.
+
+**Sections and unread groups**
+- Each byte that isn't blank is in one group. Each group is in the header, is in a section, is an
+  `=`, or is reported. Each report is the exact position of one group, in the bulletin's order.
+- The opening conditions come first. Each other section has the kind, period and percent that its
+  marker gives, in the bulletin's order.
+- Between the header and the end of the body, a sound marker always opens a section, unless a PROB
+  before it or a stray period after it could be part of it.
+- A section says all that its unreported groups do, and nothing else. Its groups stop at the next
+  marker, even one that's garbled in the ways that NOTES.md lists. So what's written under TEMPO
+  never gets into a lasting section.
+- A readable group in a section is reported only if the section already has that element, or the
+  group follows a second wind.
+
+**What prevails**
+- The opening conditions prevail until the first lasting change.
+- Once a 'from' section prevails, nothing is left of the earlier conditions, and they never return.
 - A finished 'becoming' section changes the elements that it names, and no others.
 - Striking out a temporary section never changes the prevailing conditions.
-- A temporary section is among the possible conditions of each hour that it touches, with all that
-  it names, until a 'from' section replaces it.
+
+**What's possible**
+- An hour lists each temporary or 'becoming' section whose period touches it, unless a 'from'
+  section has replaced that one, and each 'from' section that starts partway through it. It lists
+  each once, in the bulletin's order, and nothing else.
+- Each has the elements that its section names, and the prevailing values of the rest. One that is,
+  or is written under, a 'from' section in mid-hour takes the rest from that section instead.
 
 ## What's only tested
-Reading the header, the sections and the groups from the text; which 28 days are searched; that
-every group which wasn't understood is reported; the rest of the possible conditions; the summary;
-and the C callers. The timeline is also compared with a separate model on generated bulletins. The
-sample bulletins were written by hand, and not taken from a live feed.
+- What a single wind, visibility, weather or cloud group means, and whether it can be read. The
+  proofs take those readers' word for it. Tests spell out every weather code, speed and distance.
+- The order of a section's weather groups and cloud layers, the limit of eight, and which of two
+  groups that name the same element is kept.
+- Finding the airport, the issue time and the labels; headers of other forms; and which problem or
+  which reason for an unread group is given.
+- That one lost, changed or added byte doesn't hide a marker. Tests damage two bulletins at every
+  position, in Stet and from C, and check what then prevails and what's reported.
+- The summary, the wording and the C callers.
+
+The timeline is also compared with a separate model, on generated bulletins at the ends of months.
+The sample bulletins were written by hand, and not taken from a live feed.
+
+Some damage can't be seen. A slip that turns one real group into another is read as written. If a
+marker's keyword and its period are both garbled, they're reported, but the groups after them may
+join the section before. If RMK is garbled, the remark is read as more of the forecast.
 
 `taf_describe` and `taf_explain` check their arguments on each call, and abort on a malformed one.
 What `taf_decode` returned is always well formed.
