@@ -67,7 +67,8 @@ terms are in the files named src/*_rules.stet and in src/groups.stet.
 **The call**
 - Decoding ends, and never panics. It can still run out of memory.
 - A bulletin that begins as `TAF KJFK 311730Z 3118/0124` does gives a forecast, however garbled the
-  rest is, if its period fits a real arrival date and it has no NIL or CNL.
+  rest is, if its code is four letters, its period fits a real arrival date, and it has no NIL or
+  CNL.
 
 **Times**
 - The valid period is what the first group of that shape says, and starts from 25 days before the
@@ -86,8 +87,8 @@ terms are in the files named src/*_rules.stet and in src/groups.stet.
 - A section says all that its unreported groups do, and nothing else. Its groups stop at the next
   marker, even one that's garbled in the ways that NOTES.md lists. So what's written under TEMPO
   never gets into a lasting section.
-- A readable group in a section is reported only if the section already has that element, or the
-  group follows a second wind.
+- A readable group in a section is reported only if another group gives the section that element,
+  or it follows a second wind.
 
 **What prevails**
 - The opening conditions prevail until the first lasting change.
@@ -104,7 +105,7 @@ terms are in the files named src/*_rules.stet and in src/groups.stet.
 
 ## What's only tested
 - What a single wind, visibility, weather or cloud group means, and whether it can be read. The
-  proofs take those readers' word for it. Tests spell out every weather code, speed and distance.
+  proofs take those readers' word for it. Tests try every weather code, speed and distance.
 - The order of a section's weather groups and cloud layers, the limit of eight, and which of two
   groups that name the same element is kept.
 - Finding the airport, the issue time and the labels; headers of other forms; and which problem or
