@@ -49,6 +49,13 @@ test "a forecast can do without its issue time" {
     == (Header { ..kennedy, issued: none }, 3, ["unknown"])
 }
 
+test "an issue time may be garbled at its start, or split in two" {
+  expect read_start("KJFK ?11730Z 3118/0124")
+    == (Header { ..kennedy, issued: none }, 3, ["unknown"])
+  expect read_start("KJFK {each("311730 Z", "3117 30Z")} 3118/0124")
+    == (Header { ..kennedy, issued: none }, 4, ["unknown", "unknown"])
+}
+
 test "a section's period isn't taken for the valid period" {
   expect read_start("KJFK 311730Z 31X8/0124 9999 TEMPO 0100/0102 RA") fails :no_valid_period
   expect read_start("KJFK 311730Z= EGLL 311700Z 3118/0124") fails :no_valid_period
