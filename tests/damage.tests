@@ -3,6 +3,7 @@
 import ../taf { Arrival, Forecast, decode }
 import ../src/conditions { Conditions, Elements }
 import ../src/sections { Kind }
+import ./slips { Slip, slips_between }
 
 data Part { kind: Kind, marker: Str, groups: Str }
 
@@ -28,23 +29,6 @@ fn written(some_parts: [Part]) -> Text {
 
 const sound = written(parts)
 
-// Some bytes take the place of those from `start` up to `end`.
-data Slip { start: Int, end: Int, bytes: List<u8> }
-
-// Each way to lose, change or add one byte in this stretch of the bulletin.
-fn slips_between(start: Int, end: Int) -> List<Slip> {
-  var slips = List<Slip>()
-  for at in start..end {
-    slips.push(Slip { start: at, end: at + 1, bytes: [] })
-    for byte in concat([" =/?-+039ABFMPXZ", [0, 0xff]]) {
-      slips.push(Slip { start: at, end: at + 1, bytes: [byte] })
-      slips.push(Slip { start: at, end: at, bytes: [byte] })
-    }
-  }
-
-  slips
-}
-
 fn start_of(index: Int) -> Int { written(parts[..index]).size }
 
 // The slips that harm only this part. An = would end the forecast, and the space after the part
@@ -53,7 +37,7 @@ fn slips_inside(index: Int) -> List<Slip> {
   slips_between(start_of(index), start_of(index + 1) - 1).filter(slip => not slip.bytes.has('='))
 }
 
-fn Slip.applied(self) -> List<u8> { concat([sound.bytes[..@start], @bytes, sound.bytes[@end..]]) }
+fn Slip.applied(self) -> List<u8> { @applied_to(sound) }
 
 // Where a byte of the sound bulletin is in the damaged one.
 fn Slip.moved(self, at: Int) -> Int {
