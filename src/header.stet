@@ -4,8 +4,8 @@ part header_rules
 
 import time { Date }
 import ./calendar {
-  Period, UnixTime, Window, has_period_shape, looks_like_period, read_valid_period, spells_minute,
-  spells_period, spells_valid_period,
+  Period, UnixTime, Window, has_period_shape, is_digits, looks_like_period, read_valid_period,
+  spells_minute, spells_period, spells_valid_period,
 }
 import ./groups { Verdicts }
 import ./sections { is_marker }
@@ -58,15 +58,11 @@ pub fn read_header(words: [[u8]], arrival: Date, edit verdicts: Verdicts) -> (He
   // A feed's own heading may come first, and may look like an airport and a time. So the header is
   // found by its valid period, and read backward from there.
   period_at = find_valid_period(words) else fail :no_valid_period
-  var start = labels_start(words[..period_at]), issue_at: Size? = none
-  if start > 0 and could_be_time(words[start - 1]) {
-    issue_at = start - 1
-    start = labels_start(words[..start - 1])
-  }
-
-  if start == 0 { fail :no_station }
-  station = parse_station(words[start - 1]) else fail :no_station
-  start = labels_start(words[..start - 1])
+  issue_end = labels_start(words[..period_at])
+  issue_start = time_start(words[..issue_end])
+  station_at = Size.of(labels_start(words[..issue_start]) - 1) else fail :no_station
+  station = parse_station(words[station_at]) else fail :no_station
+  start = labels_start(words[..station_at])
 
   var end = period_at + 1
   while end < words.size and words[end] is "AMD" | "COR" { end += 1 }
@@ -77,11 +73,8 @@ pub fn read_header(words: [[u8]], arrival: Date, edit verdicts: Verdicts) -> (He
   verdicts.reject(0, start, :heading)
   verdicts.accept(start, end)
 
-  var issued: UnixTime? = none
-  if issue_at is some(at) {
-    issued = Window.around(valid.start).read_time(words[at].strip_suffix("Z") else words[at])
-    if issued is none { verdicts.reject(at, at + 1, :unknown) }
-  }
+  issued = read_issue_time(words[issue_start..issue_end], valid)
+  if issued is none { verdicts.reject(issue_start, issue_end, :unknown) }
 
   header = Header {
     station,
@@ -104,7 +97,31 @@ fn find_valid_period(words: [[u8]]) -> Size? {
   if words[at] == "=" or belongs_to_section { none } else { at }
 }
 
-fn could_be_time(word: [u8]) -> Bool { word.first() is some(c) and c.is_digit() }
+fn read_issue_time(groups: [[u8]], valid: Period) -> UnixTime? {
+  [group] = groups else return none
+  Window.around(valid.start).read_time(group.strip_suffix("Z") else group)
+}
+
+// Returns where the issue time at the end of these groups starts, or their size if there's none. A
+// stray space may have split it in two.
+fn time_start(words: [[u8]]) -> Size {
+  claim result <= words.size
+
+  match words {
+    [.., first, rest] if is_split_time(first, rest) => words.size - 2
+    [.., last] if could_be_time(last) => words.size - 1
+    else => words.size
+  }
+}
+
+fn is_split_time(first: [u8], rest: [u8]) -> Bool {
+  is_digits(first) and (could_be_time(rest) or rest == "Z") and first.size + rest.size <= 7
+}
+
+// Its first byte may be garbled, if it's too long to be an airport code such as K1G4.
+fn could_be_time(word: [u8]) -> Bool {
+  (word.size >= 1 and word[0].is_digit()) or (word.size >= 6 and word[1].is_digit())
+}
 
 // Returns where the run of labels at the end of these groups starts.
 fn labels_start(words: [[u8]]) -> Size {
