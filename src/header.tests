@@ -38,6 +38,16 @@ test "a feed's heading isn't taken for the airport" {
   expect read_start("FTUS41 KOKX 311700\nTAF\nK?FK 311730Z 3118/0124") fails :no_station
 }
 
+test "an empty bulletin doesn't blame the office in its heading" {
+  expect read_start("FTUS41 KOKX 311700 {each("", "TAF ")}NIL=") fails :no_station
+}
+
+test "a word in a remark isn't taken for the airport" {
+  expect read_start(
+    "TAF KJFK 311730Z 31?8/0124 27010KT P6SM SKC AMD NOT SKED 0100/0103="
+  ) fails :no_valid_period
+}
+
 test "a heading may have words that look like a section's marker" {
   expect read_start("{each("00000123", "INTERNATIONAL")} TAF KJFK 311730Z 3118/0124")
     == (kennedy, 5, ["heading"])
