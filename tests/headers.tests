@@ -15,3 +15,42 @@ test "no slip in the issue time changes the forecast" {
     expect forecast.header.station == sound.header.station and forecast.hours == sound.hours
   }
 }
+
+// The airport that the caller is told of, whether by a forecast or by a problem.
+fn airport_named(bulletin: [u8]) -> Text? {
+  forecast = decode(bulletin, arrival) catch problem {
+    return match problem {
+      :missing(station) => station
+      :canceled(header) => header.station
+      else => none
+    }
+  }
+
+  forecast.header.station
+}
+
+test "whatever is lost or garbled in a header, no other word is named as the airport" {
+  heading = each("", "FTUS41 KOKX 311700", "ZCZC 0123 FCUK31 EGRR 311700 COR")
+  rest = each(
+    "NIL",
+    "CNL",
+    "27010KT P6SM SKC AMD NOT SKED 0100/0103",
+    "27010KT CAVOK AMD LTD TO CLD VIS AND WIND 0100/0103",
+    "27010KT 9999 FEW020 TMPO 0100/0103 RA",
+    "27010KT 9999 FEW020 RMK TURB NIL",
+  )
+  var headers = garblings("311730Z 3118/0124 ").map(times => concat(["TAF KJFK ", times]))
+  for left in ["", "TAF", "TAF 3118/0124", "TAF 311730Z 3118/0124", "KJFK", "KJFK 311730Z"] {
+    headers.push(copy left.bytes)
+  }
+
+  for header in headers {
+    expect (airport_named(concat([heading, " ", header, " ", rest])) else "KJFK") == "KJFK"
+  }
+}
+
+test "a sound header is found after any heading" {
+  heading = each("ZCZC 0123", "FTIN31 VAPO 311700", "METAR KLGA 311751Z 27010KT 10SM CLR TAF")
+  header = each("KJFK 311730Z 3118/0124", "KJFK 311730 3118/0124", "AMD KJFK 3118/0124")
+  expect airport_named("{heading} {header} {each("NIL", "CNL", "27010KT")}") == "KJFK"
+}
