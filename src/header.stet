@@ -7,6 +7,7 @@ import ./calendar {
   Period, UnixTime, Window, has_period_shape, is_digits, looks_like_period, read_valid_period,
   spells_minute, spells_period, spells_valid_period,
 }
+import ./conditions { Elements }
 import ./groups { Verdicts }
 import ./sections { is_marker }
 
@@ -62,7 +63,12 @@ pub fn read_header(words: [[u8]], arrival: Date, edit verdicts: Verdicts) -> (He
   issue_start = time_start(words[..issue_end])
   station_at = Size.of(labels_start(words[..issue_start]) - 1) else fail :no_station
   station = parse_station(words[station_at]) else fail :no_station
+  if is_issuing_office(words, station_at) { fail :no_station }
   start = labels_start(words[..station_at])
+
+  // If the real valid period was garbled, this one may be a remark's, as in NOT SKED 0100/0103.
+  is_labeled = words[start..period_at].any(word => word == "TAF")
+  if not is_labeled and words[..start].any(is_wind_or_cloud) { fail :no_valid_period }
 
   var end = period_at + 1
   while end < words.size and words[end] is "AMD" | "COR" { end += 1 }
@@ -95,6 +101,22 @@ fn find_valid_period(words: [[u8]]) -> Size? {
   at = try words.find_where(word => looks_like_period(word) or word is "NIL" | "=")
   belongs_to_section = at > 0 and is_marker(words[at - 1]) and not could_be_time(words[at - 1])
   if words[at] == "=" or belongs_to_section { none } else { at }
+}
+
+// Whether the code at `at` is the one in a feed's heading, such as FTUS41 KOKX 311700.
+fn is_issuing_office(words: [[u8]], at: Size) -> Bool {
+  product = words.get(at - 1) else return false
+  sent = words.get(at + 1) else return false
+  product.size == 6
+    and product[..2] is "FT" | "FC"
+    and is_digits(product[4..])
+    and sent.size == 6
+    and is_digits(sent)
+}
+
+// No heading has one of these, though its number or its office may pass for visibility or weather.
+fn is_wind_or_cloud(word: [u8]) -> Bool {
+  Elements.parse(word) is some(named) and (named.wind is not none or named.sky is not none)
 }
 
 fn read_issue_time(groups: [[u8]], valid: Period) -> UnixTime? {
