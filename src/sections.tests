@@ -100,6 +100,16 @@ test "a garbled keyword doesn't make a passing storm last" {
     == "TMPO:unknown 0100/0102:bad_section TSRA:bad_section"
 }
 
+test "nor does a garbled keyword with a garbled period" {
+  marker = each("TEMP0 0100-0102", "TEMP0100/0102")
+  expect sections_of("9999 SCT030 {marker} +TSRA BKN010CB") == sections_of("9999 SCT030")
+}
+
+test "a from section whose marker is past knowing doesn't join the section before" {
+  body = "9999 BECMG 3121/3122 BKN020"
+  expect sections_of("{body} {each("010100", "FN01010")} 18030KT 0400 FG") == sections_of(body)
+}
+
 test "other groups that end in six digits aren't taken for markers" {
   group = each("520004", "R24/290050", "R4/290050")
   expect unread_of("9999 {group} BKN010") == "{group}:unknown"
