@@ -131,9 +131,23 @@ spec fn is_marker_piece(word: [u8]) -> Bool {
     or word.starts_with("TEMPO")
     or word.starts_with("INTER")
     or word.starts_with("BECMG")
-    or word is "FM" | "F" | "TE" | "TEM" | "WND"
+    or is_slip_of(word, "TEMPO")
+    or is_slip_of(word, "INTER")
+    or is_slip_of(word, "BECMG")
+    or is_slip_of(word, "PROB30")
+    or is_slip_of(word, "PROB40")
+    or word is "FM" | "F" | "WND"
     or (word.starts_with("FM") and any c in word { '0' <= c <= '9' })
     or (ends_in_time and (word.size <= 8 or word[word.size - 7] == 'M'))
+}
+
+// Whether the word is the keyword with anything in place of one letter, or is a piece of it.
+spec fn is_slip_of(word: [u8], keyword: [u8]) -> Bool {
+  (word.size >= 2 and keyword.starts_with(word))
+    or (word.size >= 3 and keyword.ends_with(word))
+    or any at in 0..keyword.size {
+      word.starts_with(keyword[..at]) and word.ends_with(keyword[at + 1..])
+    }
 }
 
 // Whether these are the elements of a section with these groups.
@@ -150,13 +164,29 @@ spec fn are_read_up_to(elements: Elements, groups: [[u8]], reported: [Bool], don
     and every fact: Fact {
       elements.says(fact) == any at in 0..done { not reported[at] and group_says(groups, at, fact) }
     }
-    // One that was understood is reported only if it vies with another, or follows a second wind.
+    // Nothing is taken from a section whose marker was lost.
+    and every at in 0..done {
+      if shows_lost_marker(groups, reported, at) {
+        every later in at..done { reported[later] }
+      }
+    }
+    // A group that was understood is reported only for that, or if it vies with another, or follows
+    // a second wind.
     and every at in 0..done {
       if reported[at] and named_by(groups, at) is some(named) {
         elements.overlap(named)
+          or shows_lost_marker(groups, reported, at)
           or any earlier in 0..at { reported[earlier] and is_wind(groups, earlier) }
       }
     }
+}
+
+// Whether this is a wind that has both a read and an unread group before it in its section.
+spec fn shows_lost_marker(groups: [[u8]], reported: [Bool], at: Int) -> Bool {
+  at <= reported.size
+    and is_wind(groups, at)
+    and any earlier in 0..at { reported[earlier] }
+    and any earlier in 0..at { not reported[earlier] }
 }
 
 // What this group names, alone or as half of a distance such as 1 1/2SM.

@@ -1,9 +1,9 @@
-// Damages a bulletin one byte at a time, and checks what then prevails and what's reported.
+// Damages a bulletin a byte or two at a time, and checks what then prevails and what's reported.
 
 import ../taf { Arrival, Forecast, decode }
 import ../src/conditions { Conditions, Elements }
 import ../src/sections { Kind }
-import ./slips { Slip, slips_between }
+import ./slips { Slip, garblings, slips_between }
 
 data Part { kind: Kind, marker: Str, groups: Str }
 
@@ -90,6 +90,23 @@ test "a slip in a temporary section leaves the prevailing conditions as they wer
   expected = prevailing(sound)
   for slip in slips_inside(each(1, 3, 6, 8)) {
     expect (slip, prevailing(slip.applied())) == (slip, expected)
+  }
+}
+
+test "a slip in a marker's keyword and another in its time put no group in another section" {
+  index = each(1..parts.size)
+  part = parts[index]
+  before = "{parts[0].marker} {parts[index - 1].groups} "
+  keyword_size = if part.kind is :from { 2 } else { part.marker.size - " 0100/0102".size }
+  (keyword, time) = (part.marker.bytes[..keyword_size], part.marker.bytes[keyword_size..])
+  damage = each("", " ", "?")
+  for slip in slips_between(0, time.size).filter(slip => slip.bytes == damage.bytes) {
+    for garbled in garblings(keyword) {
+      marker = concat([garbled, slip.applied_to(time)])
+      opening = decode(concat([before, marker, " ", part.groups]), arrival).sections[0]
+      strays = part.groups.words().filter(group => holds(opening.elements, group))
+      expect (marker.utf8_lossy(), strays.size) == (marker.utf8_lossy(), 0)
+    }
   }
 }
 
