@@ -85,25 +85,39 @@ fn read_elements(words: [[u8]], start: Size, edit verdicts: Verdicts) -> Element
   claim are_read_from(result, words[start..], verdicts.reported()[start..words.size])
 
   spec groups = words[start..]
-  var elements = Elements {}, next = start
+  var elements = Elements {}, next = start, has_read = false, has_skipped = false
   while next < words.size {
     invariant start <= next <= words.size and not ends_pair(groups, next - start)
     invariant verdicts.differ_only_in(old verdicts, start, next)
     invariant are_read_up_to(elements, groups, verdicts.reported()[start..words.size], next - start)
+    invariant has_read == has_verdict(verdicts.reported()[start..words.size], next - start, false)
+    invariant has_skipped == has_verdict(verdicts.reported()[start..words.size], next - start, true)
+    invariant every done in 0..next - start {
+      not shows_lost_marker(groups, verdicts.reported()[start..words.size], done)
+    }
 
     at = next
     (named, size) = parse_element(words[at..])
     prove named_by(groups, at - start) == named and named_by(groups, at - start + size - 1) == named
     next = at + size
-    more = named else continue
-    if elements.add(more) {
-      verdicts.accept(at, next)
-    } else if more.wind is none {
-      verdicts.reject(at, next, :conflicting)
-    } else {
-      // Wind comes first in a section, so a second one begins a section whose marker was lost.
+    more = named else {
+      has_skipped = true
+      continue
+    }
+
+    // Wind comes first in a section, so a second one begins a section whose marker was lost. So
+    // does a late one, if a group that went unread could have been that marker.
+    if more.wind is not none and (elements.wind is not none or (has_read and has_skipped)) {
       verdicts.reject(at, words.size, :bad_section)
       break
+    }
+
+    if elements.add(more) {
+      verdicts.accept(at, next)
+      has_read = true
+    } else {
+      verdicts.reject(at, next, :conflicting)
+      has_skipped = true
     }
   }
 
@@ -122,17 +136,18 @@ fn parse_element(words: [[u8]]) -> (Elements?, Size) {
   (Elements.parse(words[0]), 1)
 }
 
-// Whether a section starts here, even one that can't be read. A period that follows no keyword
-// shows that the keyword was garbled.
+// Whether a section starts here, even one that can't be read. A period that follows no keyword,
+// or has letters run into it, shows that the keyword was garbled.
 pub fn is_marker(word: [u8]) -> Bool {
   claim result == is_marker_piece(word)
 
-  word.starts_with("PROB") or is_change_keyword(word) or looks_like_period(word)
+  is_odds = word.starts_with("PROB") or resembles(word, "PROB30") or resembles(word, "PROB40")
+  is_odds or is_change_keyword(word) or looks_like_period(word.last_items(9))
 }
 
 fn is_change_keyword(word: [u8]) -> Bool {
   // Airports such as FMEE begin with FM too.
-  is_from = word == "FM" or (word.starts_with("FM") and word.any(c => c.is_digit()))
+  is_from = word is "F" | "FM" or (word.starts_with("FM") and word.any(c => c.is_digit()))
 
   // The letters before a from section's time may be wrong, or run into the group before. Six digits
   // alone are an icing or turbulence group.
@@ -140,18 +155,31 @@ fn is_change_keyword(word: [u8]) -> Bool {
     and is_digits(word[word.size - 6..])
     and (word.size <= 8 or word[word.size - 7] == 'M')
 
-  // A stray space can leave a piece that would pass for a group, such as the PO of TEM PO.
-  is_split = word is "F" | "TE" | "TEM"
-
   // Military forecasts put a note such as WND 27015KT AFT 0720 at the end of a section.
   is_note = word == "WND"
   is_from
     or is_garbled_from
-    or is_split
     or is_note
-    or word.starts_with("BECMG")
-    or word.starts_with("TEMPO")
-    or word.starts_with("INTER")
+    or resembles(word, "BECMG")
+    or resembles(word, "TEMPO")
+    or resembles(word, "INTER")
+}
+
+// Whether the word is this keyword, or what one slip could have made of it.
+fn resembles(word: [u8], keyword: [u8]) -> Bool {
+  claim result == is_slip_of(word, keyword)
+
+  for at in 0..keyword.size {
+    invariant every tried in 0..at { not differs_only_at(word, keyword, tried) }
+
+    if word.starts_with(keyword[..at]) and word.ends_with(keyword[at + 1..]) {
+      prove differs_only_at(word, keyword, at)
+      return true
+    }
+  }
+
+  // A stray space leaves two pieces. The PO of TEM PO is real weather, so the other has to tell.
+  (word.size >= 2 and keyword.starts_with(word)) or (word.size >= 3 and keyword.ends_with(word))
 }
 
 fn next_marker(words: [[u8]], start: Size) -> Size {

@@ -97,7 +97,7 @@ test "a section with a bad marker is left out whole, and the next is read" {
 test "a garbled keyword doesn't make a passing storm last" {
   expect sections_of("9999 TMPO 0100/0102 TSRA") == sections_of("9999")
   expect unread_of("9999 TMPO 0100/0102 TSRA")
-    == "TMPO:unknown 0100/0102:bad_section TSRA:bad_section"
+    == "TMPO:bad_section 0100/0102:bad_section TSRA:bad_section"
 }
 
 test "nor does a garbled keyword with a garbled period" {
@@ -118,4 +118,9 @@ test "other groups that end in six digits aren't taken for markers" {
 test "a second wind shows that a marker was lost" {
   expect sections_of("27010KT FEW020 18020KT OVC005") == sections_of("27010KT FEW020")
   expect unread_of("27010KT FEW020 18020KT OVC005") == "18020KT:bad_section OVC005:bad_section"
+}
+
+test "a wind that's only out of place, or only after a stray group, is read" {
+  expect sections_of(each("TSRA 27010KT FEW020", "XYZ 27010KT TSRA FEW020"))
+    == sections_of("27010KT TSRA FEW020")
 }

@@ -126,11 +126,8 @@ spec fn spells_odds(word: [u8], percent: Int) -> Bool {
 // Whether the group is part of a marker, sound or garbled, as NOTES.md lists them.
 spec fn is_marker_piece(word: [u8]) -> Bool {
   ends_in_time = word.size >= 7 and every c in word[word.size - 6..] { '0' <= c <= '9' }
-  has_period_shape(word)
+  (word.size >= 9 and has_period_shape(word[word.size - 9..]))
     or word.starts_with("PROB")
-    or word.starts_with("TEMPO")
-    or word.starts_with("INTER")
-    or word.starts_with("BECMG")
     or is_slip_of(word, "TEMPO")
     or is_slip_of(word, "INTER")
     or is_slip_of(word, "BECMG")
@@ -145,9 +142,12 @@ spec fn is_marker_piece(word: [u8]) -> Bool {
 spec fn is_slip_of(word: [u8], keyword: [u8]) -> Bool {
   (word.size >= 2 and keyword.starts_with(word))
     or (word.size >= 3 and keyword.ends_with(word))
-    or any at in 0..keyword.size {
-      word.starts_with(keyword[..at]) and word.ends_with(keyword[at + 1..])
-    }
+    or any at in 0..keyword.size { differs_only_at(word, keyword, at) }
+}
+
+spec fn differs_only_at(word: [u8], keyword: [u8], at: Int) -> Bool {
+  opaque
+  0 <= at < keyword.size and word.starts_with(keyword[..at]) and word.ends_with(keyword[at + 1..])
 }
 
 // Whether these are the elements of a section with these groups.
@@ -183,10 +183,12 @@ spec fn are_read_up_to(elements: Elements, groups: [[u8]], reported: [Bool], don
 
 // Whether this is a wind that has both a read and an unread group before it in its section.
 spec fn shows_lost_marker(groups: [[u8]], reported: [Bool], at: Int) -> Bool {
-  at <= reported.size
-    and is_wind(groups, at)
-    and any earlier in 0..at { reported[earlier] }
-    and any earlier in 0..at { not reported[earlier] }
+  is_wind(groups, at) and has_verdict(reported, at, true) and has_verdict(reported, at, false)
+}
+
+// Whether one of the first `count` groups is reported, or one isn't.
+spec fn has_verdict(reported: [Bool], count: Int, is_reported: Bool) -> Bool {
+  count <= reported.size and any at in 0..count { reported[at] == is_reported }
 }
 
 // What this group names, alone or as half of a distance such as 1 1/2SM.
