@@ -36,6 +36,12 @@ test "another airport's forecast isn't mixed in" {
   expect unread_of(text) == other.words().map(w => "{w}:after_end").join(" ")
 }
 
+test "nor is one whose header has no TAF and no Z" {
+  other = "KLGA {each("071730 ", "")}0718/0824 18005KT 9999 FM072000 00000KT 0100 FG"
+  expect Bulletin.read("{plain} {other}", arrival).sections
+    == Bulletin.read(plain, arrival).sections
+}
+
 test "positions count bytes, whether or not they're text" {
   text = concat([plain, " é ", [0xff, 0xfe], " TX15/0814Z"])
   expect Bulletin.read(text, arrival).unread == [
