@@ -54,3 +54,25 @@ test "a sound header is found after any heading" {
   header = each("KJFK 311730Z 3118/0124", "KJFK 311730 3118/0124", "AMD KJFK 3118/0124")
   expect airport_named("{heading} {header} {each("NIL", "CNL", "27010KT")}") == "KJFK"
 }
+
+test "any header that's read by itself also ends the forecast before it" {
+  first = "EGLL 3118/0124 24010KT CAVOK {each("", "TEMPO 0100/0102 SHRA ", "RMK ALL IS WELL ")}"
+  (before, after) = each(("", ""), ("TAF", ""), ("RTD", ""), ("AMD COR", ""), ("", "COR"))
+  for issued in garblings("311730Z") + [List<u8>()] {
+    second =
+      concat(["EGKK {before} ", issued, " {after} 3118/0118 18005KT 9999 FM010000 00000KT 0100 FG"])
+    expect airport_named(second) == "EGKK"
+
+    both = decode(concat([first, second]), arrival)
+    expect both.sections == decode(first, arrival).sections
+    expect both.unread.first_where(group => group.reason is :after_end)?.offset == first.size
+  }
+}
+
+test "a lost or garbled keyword isn't taken for another airport" {
+  for keyword in garblings(each("TEMPO", "INTER", "BECMG", "PROB30")) + [List<u8>()] {
+    bulletin =
+      concat(["EGLL 3118/0124 24010KT P6SM SHRA ", keyword, " 0100/0102 18030KT FM010600 00000KT"])
+    expect decode(bulletin, arrival).sections.any(section => section.kind is :from)
+  }
+}
