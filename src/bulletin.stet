@@ -3,11 +3,10 @@
 part bulletin_rules
 
 import time { Date }
-import ./calendar { is_digits }
 import ./groups { Unread, Verdicts, has_no_overlap, is_at, listed_in, split, words_of }
 import ./header {
-  Header, Problem, gives_valid_period, has_plain_header, is_header_of, is_station, parse_station,
-  read_header,
+  Header, Problem, gives_valid_period, has_plain_header, is_header_of, is_next_forecast,
+  read_header, starts_forecast,
 }
 import ./sections { Section, are_sections_of, read_sections }
 
@@ -56,7 +55,7 @@ fn find_body_end(words: [[u8]], start: Size) -> Size {
   claim result == words.size or ends_body(words, result)
 
   for at in start..words.size {
-    if words[at] == "=" or starts_remarks(words[at]) or starts_forecast(words[at..]) { return at }
+    if words[at] == "=" or starts_remarks(words[at]) or starts_forecast(words, at) { return at }
   }
 
   words.size
@@ -66,20 +65,6 @@ fn find_body_end(words: [[u8]], start: Size) -> Size {
 // visibility.
 fn starts_remarks(word: [u8]) -> Bool { word is "RMK" | "AMD" | "COR" | "LAST" | "METWATCH" }
 
-// Some feeds leave out the = between one airport's forecast and the next.
-fn starts_forecast(words: [[u8]]) -> Bool {
-  match words {
-    ["TAF", ..] => true
-    [station, issued, ..] => {
-      parse_station(station) is not none
-        and issued.size == 7
-        and issued[6] == 'Z'
-        and is_digits(issued[..6])
-    }
-    else => false
-  }
-}
-
 // Accounts for the groups from `start` on, which come after the last section.
 fn read_tail(words: [[u8]], start: Size, edit verdicts: Verdicts) {
   require start <= words.size <= verdicts.size()
@@ -87,7 +72,7 @@ fn read_tail(words: [[u8]], start: Size, edit verdicts: Verdicts) {
   claim every at in start..words.size { verdicts.reported()[at] or words[at] == "=" }
 
   var end = start
-  while end < words.size and words[end] != "=" and not starts_forecast(words[end..]) { end += 1 }
+  while end < words.size and words[end] != "=" and not starts_forecast(words, end) { end += 1 }
   verdicts.reject(start, end, :remark)
   verdicts.reject(end, words.size, :after_end)
   if end < words.size and words[end] == "=" { verdicts.accept(end, end + 1) }

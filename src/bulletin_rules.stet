@@ -22,10 +22,5 @@ pub spec fn accounts_for_all(
 // The sections end at an =, a remark, or the start of another forecast.
 spec fn ends_body(words: [[u8]], at: Int) -> Bool {
   word = words.get(at) else return false
-  if word is "=" | "RMK" | "AMD" | "COR" | "LAST" | "METWATCH" | "TAF" { return true }
-  next = words.get(at + 1) else return false
-  is_station(word)
-    and next.size == 7
-    and next[6] == 'Z'
-    and every c in next[..6] { '0' <= c <= '9' }
+  word is "=" | "RMK" | "AMD" | "COR" | "LAST" | "METWATCH" or is_next_forecast(words, at)
 }

@@ -9,7 +9,8 @@ import ./calendar {
 }
 import ./conditions { Elements }
 import ./groups { Verdicts }
-import ./sections { is_marker }
+import ./sections { is_marker, is_marker_piece }
+import ./wind { Wind }
 
 pub data Header {
   // The airport's four-character ICAO code.
@@ -94,6 +95,31 @@ pub fn read_header(words: [[u8]], arrival: Date, edit verdicts: Verdicts) -> (He
   (header, end)
 }
 
+// Whether another forecast starts at `at`. Some feeds leave out the = before it.
+pub fn starts_forecast(words: [[u8]], at: Size) -> Bool {
+  require at < words.size
+  claim result == is_next_forecast(words, at)
+
+  if words[at] == "TAF" { return true }
+  if parse_station(words[at]) is none { return false }
+  if words.get(at + 1) is some(issued)
+      and issued.size == 7
+      and issued[6] == 'Z'
+      and is_digits(issued[..6]) {
+    return true
+  }
+
+  // A garbled keyword such as TMPO, or the SHRA before a lost one, has a period after it too. So
+  // may a word in a remark, but then no wind follows.
+  if is_marker(words[at]) or Elements.parse(words[at]) is not none { return false }
+  for next in at + 1..words.size - 1 {
+    if looks_like_period(words[next]) { return Wind.parse(words[next + 1]) is not none }
+    if not is_label(words[next]) and not could_end_time(words[next]) { return false }
+  }
+
+  false
+}
+
 // Returns the index of the valid period, or of the NIL that stands in for it.
 fn find_valid_period(words: [[u8]]) -> Size? {
   claim if result is some(at) { at < words.size }
@@ -137,8 +163,10 @@ fn time_start(words: [[u8]]) -> Size {
 }
 
 fn is_split_time(first: [u8], rest: [u8]) -> Bool {
-  is_digits(first) and (could_be_time(rest) or rest == "Z") and first.size + rest.size <= 7
+  is_digits(first) and could_end_time(rest) and first.size + rest.size <= 7
 }
+
+fn could_end_time(word: [u8]) -> Bool { could_be_time(word) or word == "Z" }
 
 // Its first byte may be garbled, if it's too long to be an airport code such as K1G4.
 fn could_be_time(word: [u8]) -> Bool {
@@ -149,10 +177,11 @@ fn could_be_time(word: [u8]) -> Bool {
 fn labels_start(words: [[u8]]) -> Size {
   claim result <= words.size
 
-  last_other =
-    words.find_last_where(word => word is not "TAF" | "AMD" | "COR" | "RTD") else return 0
+  last_other = words.find_last_where(word => not is_label(word)) else return 0
   last_other + 1
 }
+
+fn is_label(word: [u8]) -> Bool { word is "TAF" | "AMD" | "COR" | "RTD" }
 
 pub fn parse_station(word: [u8]) -> Text? {
   claim (result is not none) == is_station(word)

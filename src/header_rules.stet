@@ -45,6 +45,32 @@ spec fn is_in_header(word: [u8], header: Header) -> Bool {
     or spells_period(word, header.valid, header.valid.start)
 }
 
+// A forecast is known by TAF, or by an airport code and a time that ends in Z. It's also known by a
+// code that means nothing else, with the rest of a header and a wind after it.
+pub spec fn is_next_forecast(words: [[u8]], at: Int) -> Bool {
+  opaque
+  word = words.get(at) else return false
+  if word == "TAF" { return true }
+  next = words.get(at + 1) else return false
+  if not is_station(word) { return false }
+  if next.size == 7 and next[6] == 'Z' and every c in next[..6] { '0' <= c <= '9' } { return true }
+  not is_marker_piece(word)
+    and Elements.parse(word) is none
+    and any period_at in at + 1..words.size - 1 {
+      has_period_shape(words[period_at])
+        and Wind.parse(words[period_at + 1]) is not none
+        and every between in at + 1..period_at { is_label_or_time(words[between]) }
+    }
+}
+
+// The time may be garbled, or in pieces.
+spec fn is_label_or_time(word: [u8]) -> Bool {
+  if has_period_shape(word) { return false }
+  word is "TAF" | "AMD" | "COR" | "RTD" | "Z"
+    or (word.size > 0 and '0' <= word[0] <= '9')
+    or (word.size > 5 and '0' <= word[1] <= '9')
+}
+
 // A letter, and then three letters or digits.
 pub spec fn is_station(word: [u8]) -> Bool {
   word.size == 4

@@ -124,7 +124,7 @@ spec fn spells_odds(word: [u8], percent: Int) -> Bool {
 }
 
 // Whether the group is part of a marker, sound or garbled, as NOTES.md lists them.
-spec fn is_marker_piece(word: [u8]) -> Bool {
+pub spec fn is_marker_piece(word: [u8]) -> Bool {
   ends_in_time = word.size >= 7 and every c in word[word.size - 6..] { '0' <= c <= '9' }
   (word.size >= 9 and has_period_shape(word[word.size - 9..]))
     or word.starts_with("PROB")
