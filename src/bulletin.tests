@@ -29,6 +29,12 @@ test "remarks aren't read as weather" {
   expect unread_of("{plain} {remarks}=") == remarks.words().map(w => "{w}:remark").join(" ")
 }
 
+test "nor are those whose RMK is garbled" {
+  remarks = each("RNK FM080600 MOD TURB BLW 5000FT", "RMKS FG IN VALLEYS")
+  expect Bulletin.read("{plain} {remarks}=", arrival).sections
+    == Bulletin.read(plain, arrival).sections
+}
+
 test "another airport's forecast isn't mixed in" {
   other = "{each("", "TAF ")}KLGA 071730Z 0718/0824 9999 TEMPO 0720/0722 TSRA"
   text = "{plain}{each("=", " ")}\n{other}"
