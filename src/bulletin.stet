@@ -8,7 +8,7 @@ import ./header {
   Header, Problem, gives_valid_period, has_plain_header, is_header_of, is_next_forecast,
   read_header, starts_forecast,
 }
-import ./sections { Section, are_sections_of, read_sections }
+import ./sections { Section, are_sections_of, is_slip_of, read_sections, resembles }
 
 pub data Bulletin { header: Header, sections: List<Section>, unread: List<Unread> }
 
@@ -55,7 +55,7 @@ fn find_body_end(words: [[u8]], start: Size) -> Size {
   claim result == words.size or ends_body(words, result)
 
   for at in start..words.size {
-    if words[at] == "=" or starts_remarks(words[at]) or starts_forecast(words, at) { return at }
+    if words[at] == "=" or starts_remarks(words, at) or starts_forecast(words, at) { return at }
   }
 
   words.size
@@ -63,7 +63,19 @@ fn find_body_end(words: [[u8]], start: Size) -> Size {
 
 // Remarks have to be set aside, since a time in one, as in AMD NOT SKED AFT 0200, would read as a
 // visibility.
-fn starts_remarks(word: [u8]) -> Bool { word is "RMK" | "AMD" | "COR" | "LAST" | "METWATCH" }
+fn starts_remarks(words: [[u8]], at: Size) -> Bool {
+  require at < words.size
+
+  match words[at] {
+    "AMD" | "COR" | "LAST" | "METWATCH" => true
+    "R" | "RM" => at + 1 < words.size and words[at + 1] == "K"
+    // These are as likely to be a garbled RA, so they end only their own section.
+    "RK" | "RAK" | "RMA" => false
+    word => word.starts_with("RMK")
+      or word.ends_with("RMK")
+      or (word.size <= 4 and resembles(word, "RMK"))
+  }
+}
 
 // Accounts for the groups from `start` on, which come after the last section.
 fn read_tail(words: [[u8]], start: Size, edit verdicts: Verdicts) {

@@ -22,5 +22,10 @@ pub spec fn accounts_for_all(
 // The sections end at an =, a remark, or the start of another forecast.
 spec fn ends_body(words: [[u8]], at: Int) -> Bool {
   word = words.get(at) else return false
-  word is "=" | "RMK" | "AMD" | "COR" | "LAST" | "METWATCH" or is_next_forecast(words, at)
+  word is "=" | "AMD" | "COR" | "LAST" | "METWATCH"
+    or word.starts_with("RMK")
+    or word.ends_with("RMK")
+    or (word.size <= 4 and is_slip_of(word, "RMK") and word is not "RM" | "RK" | "RAK" | "RMA")
+    or (word is "R" | "RM" and words.get(at + 1) is some("K"))
+    or is_next_forecast(words, at)
 }

@@ -142,7 +142,18 @@ pub fn is_marker(word: [u8]) -> Bool {
   claim result == is_marker_piece(word)
 
   is_odds = word.starts_with("PROB") or resembles(word, "PROB30") or resembles(word, "PROB40")
-  is_odds or is_change_keyword(word) or looks_like_period(word.last_items(9))
+  is_odds or is_change_keyword(word) or looks_like_period(word.last_items(9)) or starts_note(word)
+}
+
+// Whether the rest of the section is free text, whose words and numbers could pass for groups.
+fn starts_note(word: [u8]) -> Bool {
+  match word {
+    // Military forecasts end a section with a note such as WND 27015KT AFT 0720.
+    "WND" => true
+    // These may be a garbled RMK.
+    "RM" | "RK" | "RAK" | "RMA" => true
+    else => false
+  }
 }
 
 fn is_change_keyword(word: [u8]) -> Bool {
@@ -155,18 +166,15 @@ fn is_change_keyword(word: [u8]) -> Bool {
     and is_digits(word[word.size - 6..])
     and (word.size <= 8 or word[word.size - 7] == 'M')
 
-  // Military forecasts put a note such as WND 27015KT AFT 0720 at the end of a section.
-  is_note = word == "WND"
   is_from
     or is_garbled_from
-    or is_note
     or resembles(word, "BECMG")
     or resembles(word, "TEMPO")
     or resembles(word, "INTER")
 }
 
 // Whether the word is this keyword, or what one slip could have made of it.
-fn resembles(word: [u8], keyword: [u8]) -> Bool {
+pub fn resembles(word: [u8], keyword: [u8]) -> Bool {
   claim result == is_slip_of(word, keyword)
 
   for at in 0..keyword.size {

@@ -123,7 +123,7 @@ spec fn spells_odds(word: [u8], percent: Int) -> Bool {
     and percent == (Int(word[4]) - 48) * 10 + Int(word[5]) - 48
 }
 
-// Whether the group is part of a marker, sound or garbled, as NOTES.md lists them.
+// Whether the group is part of a marker, sound or garbled, or starts a note. NOTES.md lists them.
 pub spec fn is_marker_piece(word: [u8]) -> Bool {
   ends_in_time = word.size >= 7 and every c in word[word.size - 6..] { '0' <= c <= '9' }
   (word.size >= 9 and has_period_shape(word[word.size - 9..]))
@@ -133,13 +133,13 @@ pub spec fn is_marker_piece(word: [u8]) -> Bool {
     or is_slip_of(word, "BECMG")
     or is_slip_of(word, "PROB30")
     or is_slip_of(word, "PROB40")
-    or word is "FM" | "F" | "WND"
+    or word is "FM" | "F" | "WND" | "RM" | "RK" | "RAK" | "RMA"
     or (word.starts_with("FM") and any c in word { '0' <= c <= '9' })
     or (ends_in_time and (word.size <= 8 or word[word.size - 7] == 'M'))
 }
 
 // Whether the word is the keyword with anything in place of one letter, or is a piece of it.
-spec fn is_slip_of(word: [u8], keyword: [u8]) -> Bool {
+pub spec fn is_slip_of(word: [u8], keyword: [u8]) -> Bool {
   (word.size >= 2 and keyword.starts_with(word))
     or (word.size >= 3 and keyword.ends_with(word))
     or any at in 0..keyword.size { differs_only_at(word, keyword, at) }

@@ -132,13 +132,14 @@ test "no slip in RMK lets a remark into the forecast" {
     expect decode(concat([sound, keyword, " FG 0200 IN VALLEYS"]), arrival).sections == expected
 
     // What may be a garbled RA mustn't end the forecast, so a marker after that one is read.
-    if garblings("RA").has(keyword) { continue }
+    if keyword is "RM" | "RM\u{0}" | "RK" | "RAK" | "RMA" { continue }
     expect decode(concat([sound, keyword, " FM010800 MOD TURB"]), arrival).sections == expected
   }
 }
 
 test "no slip in a group that's like RMK ends the forecast" {
-  for group in garblings(each("RA", "-RA", "BR", "SKC", "CAVOK", "3SM", "FM010000")) {
+  with_k = ["RK", "RAK"].map(group => copy group.bytes)
+  for group in garblings(each("RA", "-RA", "BR", "SKC", "CAVOK", "3SM", "FM010000")) + with_k {
     forecast = decode(concat([parts[0].marker, " ", group, " FM010800 9999"]), arrival)
     expect forecast.hours[11].prevailing.visibility?.meters == 10_000
   }
