@@ -49,6 +49,11 @@ test "a becoming section changes what it names, once its period is over" {
     ])
 }
 
+test "a pressure after a becoming section doesn't change the visibility" {
+  expect prevailing("24010KT CAVOK BECMG 3122/3123 18015KT QNH 1013")
+    == runs([(2, "24010KT CAVOK"), (4, "18015KT CAVOK")])
+}
+
 test "a from section replaces a change that was under way, or just complete" {
   expect prevailing("9999 BECMG 3122/{each("0100", "0101")} FG FM010000 8000")
     == runs([(3, "9999"), (3, "8000")])
