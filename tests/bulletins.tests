@@ -99,3 +99,23 @@ test "every group either is reported or makes a difference" {
   without = decode(before + words[at + 1..].join(" "), arrival) catch _ { return }
   expect (without.header, without.sections) != (whole.header, whole.sections)
 }
+
+test "a note with a pressure or a time in it is reported, and changes no section" {
+  section = each("", "FM010000", "BECMG 0100/0102", "TEMPO 0100/0102", "PROB30 0100/0102")
+  groups = each("18015KT", "SHRA", "BKN010")
+  note = each(
+    "QNH 1013",
+    "QNH MNM 0998 MAX 1021",
+    "T 25 23 21 20 Q 1012 1013 1014 1013",
+    "AND NOT SKED AFT 0400",
+    "NOT SKED TIL 1200",
+    "TILL 0300",
+    "TL 0300",
+    "NXT FCST BY 1200",
+  )
+  before = "TAF YSSY 301412Z 3014/0118 {section} {groups}"
+  after = "BECMG 0106/0108 4000"
+  noted = "{before} {note} {after}"
+  expect decode(noted, arrival).sections == decode("{before} {after}", arrival).sections
+  expect unread(noted) == note
+}
