@@ -150,6 +150,8 @@ fn starts_note(word: [u8]) -> Bool {
   match word {
     // Military forecasts end a section with a note such as WND 27015KT AFT 0720.
     "WND" => true
+    // The pressure or the time that follows would read as a visibility.
+    "QNH" | "Q" | "AFT" | "TIL" | "TILL" | "TL" | "BY" => true
     // These may be a garbled RMK.
     "RM" | "RK" | "RAK" | "RMA" => true
     else => false

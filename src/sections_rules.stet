@@ -134,6 +134,7 @@ pub spec fn is_marker_piece(word: [u8]) -> Bool {
     or is_slip_of(word, "PROB30")
     or is_slip_of(word, "PROB40")
     or word is "FM" | "F" | "WND" | "RM" | "RK" | "RAK" | "RMA"
+    or word is "QNH" | "Q" | "AFT" | "TIL" | "TILL" | "TL" | "BY"
     or (word.starts_with("FM") and any c in word { '0' <= c <= '9' })
     or (ends_in_time and (word.size <= 8 or word[word.size - 7] == 'M'))
 }
