@@ -53,7 +53,9 @@ pub proof fn becoming_changes_what_it_names(
   require change < sections.size, sections[change].kind is :becoming
   require has_set(sections[change], element, at), not is_replaced(sections, change, at)
   require every other, section in sections {
-    if other != change and has_set(section, element, at) { comes_before(sections, other, change) }
+    if other != change and has_set(section, element, at) and not is_replaced(sections, other, at) {
+      comes_before(sections, other, change)
+    }
   }
 
   claim agree_on(element, prevailing_at(sections, at), stated_by(sections[change]))
