@@ -7,7 +7,7 @@ import time
 import ./src/bulletin { Bulletin, accounts_for_all }
 import ./src/conditions { Conditions, Elements }
 import ./src/groups { Unread, has_no_overlap, is_at, listed_in, split, words_of }
-import ./src/header { Header, Problem, gives_valid_period, has_plain_header }
+import ./src/header { Header, Problem, gives_valid_period, has_plain_header, plain_station_at }
 import ./src/sections { Section }
 import ./src/summary { summarize }
 import ./src/timeline { Hour, has_exact_possibilities, hours, prevailing_at, warns_of_all }
@@ -41,8 +41,10 @@ export fn decode(bulletin: [u8], arrival: Arrival) -> Forecast fails Problem {
     arrived is some(day) and gives_valid_period(words, result.header.valid, day)
   }
 
-  // A bulletin with an ordinary header gives a forecast, whatever its body is like.
-  claim if arrived is some(day) and has_plain_header(words, day) { succeeds }
+  // A bulletin with an ordinary header gives a forecast for its airport, whatever its body is like.
+  claim if arrived is some(day) and has_plain_header(words, day) {
+    succeeds and result.header.station.bytes == words[plain_station_at(words)]
+  }
 
   // The timeline has each hour of the valid period exactly once.
   claim if succeeds {

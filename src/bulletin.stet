@@ -6,7 +6,7 @@ import time { Date }
 import ./groups { Unread, Verdicts, has_no_overlap, is_at, listed_in, split, words_of }
 import ./header {
   Header, Problem, gives_valid_period, has_plain_header, is_header_of, is_next_forecast,
-  read_header, starts_forecast,
+  plain_station_at, read_header, starts_forecast,
 }
 import ./sections { Section, are_sections_of, is_slip_of, read_sections, resembles }
 
@@ -16,7 +16,10 @@ pub fn Bulletin.read(text: [u8], arrival: Date) -> Bulletin fails Problem {
   claim if succeeds { result.header.valid.is_whole_hours() }
   spec written = words_of(text, split(text))
   claim if succeeds { gives_valid_period(written, result.header.valid, arrival) }
-  claim if has_plain_header(written, arrival) { succeeds }
+  claim if has_plain_header(written, arrival) {
+    succeeds and result.header.station.bytes == written[plain_station_at(written)]
+  }
+
   claim if succeeds {
     every group in result.unread { group.size > 0 and group.offset + group.size <= text.size }
   }

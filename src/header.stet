@@ -53,7 +53,10 @@ pub fn read_header(words: [[u8]], arrival: Date, edit verdicts: Verdicts) -> (He
   require words.size <= verdicts.size()
   claim if succeeds { result.0.valid.is_whole_hours() and result.1 <= words.size }
   claim if succeeds { gives_valid_period(words, result.0.valid, arrival) }
-  claim if has_plain_header(words, arrival) { succeeds }
+  claim if has_plain_header(words, arrival) {
+    succeeds and result.0.station.bytes == words[plain_station_at(words)]
+  }
+
   claim if succeeds { verdicts.differ_only_in(old verdicts, 0, result.1) }
   claim if succeeds { is_header_of(result.0, words, result.1, verdicts.reported()) }
 

@@ -10,23 +10,37 @@ pub spec fn gives_valid_period(words: [[u8]], valid: Period, arrival: Date) -> B
   }
 }
 
-// Whether the groups begin as TAF KJFK 311730Z 3118/0124 does, with a period that fits the arrival
-// date, and nothing withdraws the forecast.
+// Whether the groups begin as TAF KJFK 311730Z 3118/0124 does, perhaps with AMD or COR after the
+// TAF, and with a period that fits the arrival date, and no NIL or CNL follows that.
 pub spec fn has_plain_header(words: [[u8]], arrival: Date) -> Bool {
-  words.size >= 4
+  at = plain_station_at(words)
+  words.size >= at + 3
     and words[0] == "TAF"
-    and words[1].size == 4
-    and every c in words[1] { 'A' <= c <= 'Z' }
-    and words[2].size == 7
-    and '0' <= words[2][0] <= '9'
-    and any valid: Period { spells_valid_period(words[3], valid, arrival) }
-    and every word in words { word != "NIL" and word != "CNL" }
+    and words[at].size == 4
+    and every c in words[at] { 'A' <= c <= 'Z' }
+    and words[at + 1].size == 7
+    and '0' <= words[at + 1][0] <= '9'
+    and any valid: Period { spells_valid_period(words[at + 2], valid, arrival) }
+    and not is_withdrawn(words, at + 3)
+}
+
+// Where a plain header has its airport.
+pub spec fn plain_station_at(words: [[u8]]) -> Int {
+  if words.get(1) is some("AMD" | "COR") { 2 } else { 1 }
+}
+
+// Whether the first group from `start` that isn't a label is NIL or CNL.
+spec fn is_withdrawn(words: [[u8]], start: Int) -> Bool {
+  0 <= start and any at in start..words.size {
+    words[at] is "NIL" | "CNL" and every label in start..at { words[label] is "AMD" | "COR" }
+  }
 }
 
 // Whether the header's groups end at `end`, which is after the valid period and any labels, and
-// each group before that is either in the header or reported.
+// each group before that is either in the header or reported. No NIL or CNL comes next.
 pub spec fn is_header_of(header: Header, words: [[u8]], end: Int, reported: [Bool]) -> Bool {
   end <= words.size <= reported.size
+    and words.get(end) is not some("NIL" | "CNL")
     and every at in 0..end { reported[at] or is_in_header(words[at], header) }
     and any period_at in 0..end {
       every at in 0..end { has_period_shape(words[at]) == (at == period_at) }
