@@ -1,6 +1,8 @@
 // Whole bulletins in the styles of several countries.
 
 import ../taf { Arrival, Forecast, decode, describe }
+import ../src/cloud { Cover }
+import ../src/weather { Descriptor, Phenomenon }
 
 const arrival = Arrival { year: 2027, month: 4, day: 30 }
 
@@ -118,4 +120,38 @@ test "a note with a pressure or a time in it is reported, and changes no section
   noted = "{before} {note} {after}"
   expect decode(noted, arrival).sections == decode("{before} {after}", arrival).sections
   expect unread(noted) == note
+}
+
+// The claims list the same garbled markers as the code does, so they can't tell if a list is too
+// wide.
+test "no real group is taken for a marker, a note, a remark or another airport" {
+  var groups: List<Text> = [
+    "CAVOK", "NSW", "NSC", "SKC", "CLR", "P6SM", "M1/4SM", "1 15/16SM", "VV///",
+  ]
+  for number in 0..=9999 { groups.push(number.zero_pad(4)) }
+  for number in 0..=360 {
+    digits = number.zero_pad(3)
+    for cover in Cover.all {
+      for cloud in ["", "CB", "TCU"] { groups.push("{cover.code}{digits}{cloud}") }
+    }
+
+    for unit in ["KT", "MPS", "KMH"] { groups.push("{digits}{number.zero_pad(2)}{unit}") }
+  }
+
+  descriptors = Descriptor.all.map(descriptor => descriptor.code) + [""]
+  for sign in ["", "-", "+", "VC"] {
+    for descriptor in descriptors {
+      for first in Phenomenon.all {
+        for second in Phenomenon.all {
+          groups.push(
+            "{sign}{descriptor}{first.code}{if second == first { "" } else { second.code }}"
+          )
+        }
+      }
+    }
+  }
+
+  for group in groups {
+    expect unread("KORD 3018/3019 {group} TEMPO 3018/3019 18030KT") == ""
+  }
 }
