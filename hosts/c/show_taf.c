@@ -83,11 +83,14 @@ static uint8_t *read_input(size_t *size) {
 
 // Returns the exit status.
 static int show(taf_Bytes bulletin, const taf_Arrival *arrival) {
-  // With a heap, a lack of memory ends the call and not the process. A daemon can set its `limit`.
-  taf_Heap heap = {0};
+  // With a heap, a lack of memory ends the call and not the process. Without a `limit`, a hostile
+  // bulletin could take gigabytes.
+  taf_Heap heap = {.limit = 64 << 20};
   taf_ForecastOrProblem result;
-  if (taf_try_decode(&heap, bulletin, arrival, &result) != taf_RETURNED) {
-    fprintf(stderr, "show_taf: %s\n", taf_stopped());
+  taf_TryStatus status = taf_try_decode(&heap, bulletin, arrival, &result);
+  if (status != taf_RETURNED) {
+    fprintf(stderr, "show_taf: %s\n", status == taf_OUT_OF_MEMORY ? "out of memory" : taf_stopped());
+    taf_free_heap(&heap);
     return 1;
   }
 
