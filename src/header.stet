@@ -186,7 +186,7 @@ fn labels_start(words: [[u8]]) -> Size {
 
 fn is_label(word: [u8]) -> Bool { word is "TAF" | "AMD" | "COR" | "RTD" }
 
-pub fn parse_station(word: [u8]) -> Text? {
+fn parse_station(word: [u8]) -> Text? {
   claim (result is not none) == is_station(word)
   claim if result is some(station) { station.bytes == word }
 

@@ -86,7 +86,7 @@ spec fn is_label_or_time(word: [u8]) -> Bool {
 }
 
 // A letter, and then three letters or digits.
-pub spec fn is_station(word: [u8]) -> Bool {
+spec fn is_station(word: [u8]) -> Bool {
   word.size == 4
     and every at, c in word { c is 'A'..='Z' | 'a'..='z' or (at > 0 and c is '0'..='9') }
 }

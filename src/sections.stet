@@ -136,8 +136,8 @@ fn parse_element(words: [[u8]]) -> (Elements?, Size) {
   (Elements.parse(words[0]), 1)
 }
 
-// Whether a section starts here, even one that can't be read. A period that follows no keyword,
-// or has letters run into it, shows that the keyword was garbled.
+// Whether a note or a section starts here, even one that can't be read. A period that follows no
+// keyword, or has letters run into it, shows that the keyword was garbled.
 pub fn is_marker(word: [u8]) -> Bool {
   claim result == is_marker_piece(word)
 
