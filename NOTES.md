@@ -13,9 +13,17 @@ SPEC.md leaves these open. Each has the answer that the library gives today.
 - **How late can a bulletin be?** Its valid period is taken to start between 25 days before the
   arrival date and 2 days after. Those 28 days never hold a day number twice.
 - **Can a bulletin hold several airports?** Only the first forecast is decoded. The groups of the
-  others are reported as unread, so the caller can decode again from the first of those. The next
-  forecast is known by an = or TAF before it, or by an airport code and a time that ends in Z. With
-  none of those, its 'from', 'becoming' and temporary sections are taken for the first airport's.
+  others are reported as unread, so the caller can decode again from the first of those. But if
+  the first is NIL, CNL or refused, there are no positions, and the caller has to cut at the =.
+  The alternative is to return a list of forecasts.
+- **Should sections after an early = be read?** They aren't. They're reported as coming after the
+  end, and the summary doesn't warn of them.
+- **Is a number after an unknown word a visibility?** Yes, as in XYZ 4000, unless the word is one
+  that starts a note (below). Reporting them all would lose the visibility after a garbled wind.
+- **Should a TEMPO whose odds are garbled be kept?** After PROB 30 or PRO30 it's kept with no
+  percent, so it looks surer than it is. After PROB3X it's left out. The odds are reported.
+- **Should a valid period of over 30 hours be refused?** It isn't, so one wrong digit can stretch a
+  forecast to two weeks. Refusing would also cut a hostile bulletin's memory about twelvefold.
 
 ## Rules that must always hold
 1. The timeline has every hour of the valid period exactly once, in order, and no other hour.
@@ -28,20 +36,34 @@ SPEC.md leaves these open. Each has the answer that the library gives today.
 
 ## Other rules
 - A forecast needs an airport code and a valid period such as 3118/0124. The older forms without day
-  numbers, such as 311824 and FM1200, aren't read. A missing or garbled issue time is no obstacle.
+  numbers, such as 311824 and FM1200, aren't read. An issue time may be missing, or have a slip in
+  it, which is one byte that's lost, changed or added.
+- The office in a heading such as FTUS41 KOKX 311700 isn't taken for the airport. A header with no
+  TAF in it is refused if a wind or cloud group comes before it.
+- The next forecast is known by an = or TAF, or by an airport code and a time that ends in Z. It's
+  also known by a code, any labels and time, a period and a wind, unless the code could be weather
+  or a marker, as VAPO could. With none of those, its sections are taken for the first airport's.
 - Every other day number, including the period's end, means a date from 13 days before the period's
   first day to 14 days after it. One that fits no such date is refused and not guessed at.
-- NIL and CNL bulletins give no timeline. They're problems that name the airport.
+- A bulletin with NIL or CNL after its valid period, or NIL in place of it, gives no timeline. It's
+  a problem that names the airport.
 - A section whose marker or time is garbled, or that lies wholly outside the valid period, is left
   out, and all its groups are reported. The conditions before it carry on.
-- These count as garbled markers: a period with no keyword; any other group that begins with PROB,
-  TEMPO, INTER or BECMG, or begins with FM and has a digit; one that ends in six digits, with an M
-  or just one or two characters before them; and F, FM, TE or TEM alone.
+- These count as garbled markers:
+  - a period with no keyword, or with something run into its start;
+  - any other group that begins with PROB, or a PROB before BECMG or FM;
+  - TEMPO, INTER, BECMG, PROB30 or PROB40 with anything in place of one character, or just the first
+    two or more characters of one, or the last three or more;
+  - F or FM alone, or a group that begins with FM and has a digit;
+  - a group that ends in six digits, with an M or just one or two characters before them.
 - A second wind in one section is taken for a lost marker, and the rest of that section is reported.
-  So is a military WND note.
-- Of two other groups that contradict each other in a section, the first holds and the second is
-  reported. So is a ninth weather group or cloud layer, where the code allows three and four.
-- Everything from RMK, AMD, COR, LAST or METWATCH to the end of the forecast is a remark.
+  So is a wind that has both a read and an unread group before it.
+- WND, QNH, Q, AFT, TIL, TILL, TL and BY start a note, and the rest of that section is reported.
+- Of two other groups that give the same element and don't add up, as in 9999 CAVOK, the first holds
+  and the second is reported. So is a ninth weather group or cloud layer, where the code allows
+  three and four.
+- Everything from RMK, AMD, COR, LAST or METWATCH to the end of the forecast is a remark. RMK may
+  have a slip in it, but RM, RK, RAK and RMA could be a garbled RA, so they only start a note.
 - An element that an opening or 'from' section leaves out is unknown. Weather is the exception: none
   named means none expected.
 - A change replaces a whole element, so one cloud layer replaces them all, and a wind with no gust

@@ -66,9 +66,10 @@ terms are in the files named src/*_rules.stet and in src/groups.stet.
 
 **The call**
 - Decoding ends, and never panics. It can still run out of memory.
-- A bulletin that begins as `TAF KJFK 311730Z 3118/0124` does gives a forecast, however garbled the
-  rest is, if its code is four letters, its period fits a real arrival date, and it has no NIL or
-  CNL.
+- A bulletin that begins like `TAF KJFK 311730Z 3118/0124`, with or without AMD or COR after the
+  TAF, gives a forecast for that airport, however garbled the rest is. Its code has to be four
+  letters, and its period has to fit a real arrival date, with no NIL or CNL next.
+- A header that's followed by NIL or CNL never gives a forecast.
 
 **Times**
 - The valid period is what the first group of that shape says, and starts from 25 days before the
@@ -85,10 +86,13 @@ terms are in the files named src/*_rules.stet and in src/groups.stet.
 - Between the header and the end of the body, a sound marker always opens a section, unless a PROB
   before it or a stray period after it could be part of it.
 - A section says all that its unreported groups do, and nothing else. Its groups stop at the next
-  marker, even one that's garbled in the ways that NOTES.md lists. So what's written under TEMPO
-  never gets into a lasting section.
-- A readable group in a section is reported only if another group gives the section that element,
-  or it follows a second wind.
+  note or marker, even one that's garbled in the ways that NOTES.md lists. So what's written under
+  TEMPO never gets into a lasting section.
+- A wind that has both a read and an unread group before it in its section is reported, with the
+  rest of that section. Any other readable group in a section is reported only if another group
+  gives the section that element, or it follows a wind that's reported.
+- No section has a group from after an =, or from a remark or another forecast that starts in one of
+  the ways that NOTES.md lists.
 
 **What prevails**
 - The opening conditions prevail until the first lasting change.
@@ -108,18 +112,21 @@ terms are in the files named src/*_rules.stet and in src/groups.stet.
   proofs take those readers' word for it. Tests try every weather code, speed and distance.
 - The order of a section's weather groups and cloud layers, the limit of eight, and which of two
   groups that name the same element is kept.
-- Finding the airport, the issue time and the labels; headers of other forms; and which problem or
-  which reason for an unread group is given.
+- Finding the issue time and the labels; headers of other forms, and their airports; and which
+  problem or which reason for an unread group is given.
 - That one lost, changed or added byte doesn't hide a marker. Tests damage two bulletins at every
-  position, in Stet and from C, and check what then prevails and what's reported.
+  position, in Stet and from C, and check what then prevails and what's reported. They also try
+  a slip in both a marker's keyword and its time, in RMK, and in a header's times.
+- That no real group is taken for a marker, a note or a remark.
 - The summary, the wording and the C callers.
 
 The timeline is also compared with a separate model, on generated bulletins at the ends of months.
 The sample bulletins were written by hand, and not taken from a live feed.
 
 Some damage can't be seen. A slip that turns one real group into another is read as written. If a
-marker's keyword and its period are both garbled, they're reported, but the groups after them may
-join the section before. If RMK is garbled, the remark is read as more of the forecast.
+marker's period is garbled and its keyword has two slips, or a 'from' section has a slip in both and
+no wind, the groups after it may join the section before. A remark is read as more of the forecast
+if it starts with no word that NOTES.md lists, and so is a marker after RM, RK, RAK or RMA.
 
 `taf_describe` and `taf_explain` check their arguments on each call, and abort on a malformed one.
 What `taf_decode` returned is always well formed.
