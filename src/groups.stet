@@ -85,6 +85,8 @@ pub spec fn has_no_overlap(unread: [Unread]) -> Bool {
 
 // The text of each of these groups, in capitals.
 pub spec fn words_of(bulletin: [u8], spans: [Span]) -> [[u8]] {
+  claim every word in result { word.size <= bulletin.size }
+
   upper = bulletin.map(byte => byte.upper_ascii())
   spans.map(span => if span.end <= upper.size { upper[span.start..span.end] } else { [] })
 }
