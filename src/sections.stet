@@ -182,10 +182,7 @@ pub fn resembles(word: [u8], keyword: [u8]) -> Bool {
   for at in 0..keyword.size {
     invariant every tried in 0..at { not differs_only_at(word, keyword, tried) }
 
-    if word.starts_with(keyword[..at]) and word.ends_with(keyword[at + 1..]) {
-      prove differs_only_at(word, keyword, at)
-      return true
-    }
+    if word.starts_with(keyword[..at]) and word.ends_with(keyword[at + 1..]) { return true }
   }
 
   // A stray space leaves two pieces. The PO of TEM PO is real weather, so the other has to tell.
