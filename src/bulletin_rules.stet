@@ -21,6 +21,7 @@ pub spec fn accounts_for_all(
 
 // The sections end at an =, a remark, or the start of another forecast.
 spec fn ends_body(words: [[u8]], at: Int) -> Bool {
+  opaque
   word = words.get(at) else return false
   word is "=" | "AMD" | "COR" | "LAST" | "METWATCH"
     or word.starts_with("RMK")

@@ -65,6 +65,13 @@ pub fn read_header(words: [[u8]], arrival: Date, edit verdicts: Verdicts) -> (He
   period_at = find_valid_period(words) else fail :no_valid_period
   issue_end = labels_start(words[..period_at])
   issue_start = time_start(words[..issue_end])
+
+  // A plain header has just its issue time between its airport and its period.
+  prove if has_plain_header(words, arrival) { period_at == plain_station_at(words) + 2 }
+  prove if has_plain_header(words, arrival) {
+    issue_end == period_at and issue_start == period_at - 1
+  }
+
   station_at = Size.of(labels_start(words[..issue_start]) - 1) else fail :no_station
   station = parse_station(words[station_at]) else fail :no_station
   if is_issuing_office(words, station_at) { fail :no_station }
@@ -80,6 +87,10 @@ pub fn read_header(words: [[u8]], arrival: Date, edit verdicts: Verdicts) -> (He
   if is_missing { fail :missing(station) }
 
   valid = read_valid_period(words[period_at], arrival) else fail :bad_valid_period
+
+  // No other group so far could be taken for a period.
+  prove every at in 0..end { has_period_shape(words[at]) == (at == period_at) }
+
   verdicts.reject(0, start, :heading)
   verdicts.accept(start, end)
 
