@@ -1,0 +1,40 @@
+// Checks that an answer looks no surer than its bulletin is.
+
+import ../taf { Arrival, Forecast, decode }
+
+const arrival = Arrival { year: 2027, month: 1, day: 7 }
+const start = "TAF EGLL 071700Z 0718/0722 24010KT 9999 SCT030"
+const warning = "More of this forecast may follow its end mark, and is left out.\n"
+
+// Decodes a fine evening's forecast, with this after its opening conditions.
+fn forecast(rest: Str) -> Forecast { decode(start + rest, arrival) }
+
+fn unread(rest: Str) -> Text {
+  text = start + rest
+  groups = forecast(rest).unread.map(group => {
+    "{text.bytes[group.offset..][..group.size].utf8_lossy()}:{group.reason.name}"
+  })
+
+  groups.join(" ")
+}
+
+fn all_for(reason: Str, groups: Str) -> Text { groups.words().map(w => "{w}:{reason}").join(" ") }
+
+test "a section after the end mark is left out, with a warning" {
+  rest = "= FM072000 00000KT 0200 FG VV001="
+  expect forecast(rest).hours == forecast("=").hours
+  expect unread(rest) == all_for("after_end", "FM072000 00000KT 0200 FG VV001 =")
+  expect forecast(rest).summary == forecast("=").summary + warning
+}
+
+test "that warning comes after the count of unread groups" {
+  expect forecast(" XYZ= TEMPO 0719/0721 RA=").summary
+    == forecast("=").summary + "This leaves out 1 group that couldn't be read.\n" + warning
+}
+
+test "the next forecast's sections get no warning" {
+  rest = "= NNNN FTUK32 EGGY 071700 TAF EGKK 071700Z 0718/0722 20005KT 8000 BKN010"
+    + " TEMPO 0719/0721 RA="
+  expect forecast(rest).summary == forecast("=").summary
+  expect forecast(rest).summary.lines().size == 2
+}
