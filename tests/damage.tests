@@ -119,6 +119,15 @@ test "a slip in one section costs no group of another" {
   }
 }
 
+test "a slip never costs a section without a warning in the summary" {
+  index = each(1..parts.size)
+  for slip in slips_between(start_of(index), start_of(index + 1)) {
+    forecast = decode(slip.applied(), arrival)
+    has_warning = forecast.summary.contains("leaves out") or forecast.summary.contains("left out")
+    expect (slip, forecast.sections.size == parts.size or has_warning) == (slip, true)
+  }
+}
+
 test "a byte that no group can have is reported" {
   for slip in slips_between(0, sound.size).filter(slip => slip.bytes is ['?' | 0xff]) {
     forecast = decode(slip.applied(), arrival) catch _ { continue }

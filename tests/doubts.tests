@@ -38,3 +38,28 @@ test "the next forecast's sections get no warning" {
   expect forecast(rest).summary == forecast("=").summary
   expect forecast(rest).summary.lines().size == 2
 }
+
+table Piece    | text: Str {
+  end_mark     | "="
+  from         | "FM072000 00000KT 0200 FG"
+  becoming     | "BECMG 0719/0720"
+  temporary    | "INTER 0719/0721 RA"
+  chance       | "PROB30 0720/0722 FG"
+  with_odds    | "PROB40 TEMPO 0712/0719 TSRA"
+  garbled      | "TEMP0 0719/0721 RA"
+  no_period    | "TEMPO SN"
+  too_late     | "FM072200 8000"
+  backward     | "BECMG 0721/0719 BR"
+  stray        | "NNNN"
+  next_by_taf  | "TAF EGKK"
+  next_by_time | "EGKK 071700Z"
+  next_by_wind | "EGKK 0718/0722 20005KT"
+}
+
+test "the summary warns, once, just when an end mark costs a section" (pieces: List<Piece>) {
+  rest = pieces.map(piece => " {piece.text}").join("")
+  ended = forecast(rest)
+  is_short = ended.sections.size < forecast(rest.replace("=", "")).sections.size
+  expect ended.summary.count(warning) == if is_short { 1 } else { 0 }
+  expect ended.summary.ends_with(warning) == is_short
+}
