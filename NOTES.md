@@ -16,8 +16,6 @@ SPEC.md leaves these open. Each has the answer that the library gives today.
   others are reported as unread, so the caller can decode again from the first of those. But if
   the first is NIL, CNL or refused, there are no positions, and the caller has to cut at the =.
   The alternative is to return a list of forecasts.
-- **Should sections after an early = be read?** They aren't. They're reported as coming after the
-  end, and the summary doesn't warn of them.
 - **Is a number after an unknown word a visibility?** Yes, as in XYZ 4000, unless the word is one
   that starts a note (below). Reporting them all would lose the visibility after a garbled wind.
 - **Should a TEMPO whose odds are garbled be kept?** After PROB 30 or PRO30 it's kept with no
@@ -43,6 +41,10 @@ SPEC.md leaves these open. Each has the answer that the library gives today.
 - The next forecast is known by an = or TAF, or by an airport code and a time that ends in Z. It's
   also known by a code, any labels and time, a period and a wind, unless the code could be weather
   or a marker, as VAPO could. With none of those, its sections are taken for the first airport's.
+- Groups after the first = aren't read, and are reported as coming after the end. If a marker that
+  would have opened a section is among them, before any next forecast, the summary's last line is
+  "More of this forecast may follow its end mark, and is left out." A marker in a remark wouldn't
+  have opened one, but a remark stops at an =.
 - Every other day number, including the period's end, means a date from 13 days before the period's
   first day to 14 days after it. One that fits no such date is refused and not guessed at.
 - A bulletin with NIL or CNL after its valid period, or NIL in place of it, gives no timeline. It's
@@ -74,5 +76,5 @@ SPEC.md leaves these open. Each has the answer that the library gives today.
 - A section that's written after a 'from' section which splits an hour varies the new conditions in
   that hour, and not the prevailing ones.
 - The summary gives each section's period as written, even if a 'from' section cuts it short. Its
-  count of unread groups leaves out headings, remarks and other airports.
+  count of unread groups leaves out headings, remarks and whatever comes after the end.
 - Lower case is accepted, and control characters count as spaces.

@@ -118,7 +118,8 @@ terms are in the files named src/*_rules.stet and in src/groups.stet.
   position, in Stet and from C, and check what then prevails and what's reported. They also try
   a slip in both a marker's keyword and its time, in RMK, and in a header's times.
 - That no real group is taken for a marker, a note or a remark.
-- The summary, the wording and the C callers.
+- The summary, the wording and the C callers. The warning of a section after an early = is tested on
+  generated bulletins.
 
 The timeline is also compared with a separate model, on generated bulletins at the ends of months.
 The sample bulletins were written by hand, and not taken from a live feed.

@@ -90,7 +90,7 @@ export fn decode(bulletin: [u8], arrival: Arrival) -> Forecast fails Problem {
   date = time.Date.of(arrival.year, arrival.month, arrival.day) else fail :bad_arrival_date
   parsed = Bulletin.read(bulletin, date)
   summary = summarize(parsed)
-  Bulletin { header, sections, unread } = take parsed
+  Bulletin { header, sections, unread, .. } = take parsed
   Forecast { header, sections, hours: hours(header.valid, sections), summary, unread }
 }
 

@@ -3,6 +3,7 @@
 part bulletin_rules
 
 import time { Date }
+import ./calendar { Period }
 import ./groups { Unread, Verdicts, has_no_overlap, is_at, listed_in, split, words_of }
 import ./header {
   Header, Problem, gives_valid_period, has_plain_header, is_header_of, is_next_forecast,
@@ -10,7 +11,13 @@ import ./header {
 }
 import ./sections { Section, are_sections_of, is_slip_of, read_sections, resembles }
 
-pub data Bulletin { header: Header, sections: List<Section>, unread: List<Unread> }
+pub data Bulletin {
+  header: Header,
+  sections: List<Section>,
+  unread: List<Unread>,
+  // An = came early, and another section of this forecast seems to follow it.
+  is_cut_short: Bool,
+}
 
 pub fn Bulletin.read(text: [u8], arrival: Date) -> Bulletin fails Problem {
   claim if succeeds { result.header.valid.is_whole_hours() }
@@ -48,7 +55,8 @@ pub fn Bulletin.read(text: [u8], arrival: Date) -> Bulletin fails Problem {
   prove is_header_of(header, words, body_start, reported)
   prove are_sections_of(sections, words[..body_end], body_start, header.valid, reported[..body_end])
   prove accounts_for_all(words, header, sections, reported)
-  Bulletin { header, sections, unread: verdicts.unread(spans) }
+  is_cut_short = has_section_after_end(words, body_end, header.valid)
+  Bulletin { header, sections, unread: verdicts.unread(spans), is_cut_short }
 }
 
 fn find_body_end(words: [[u8]], start: Size) -> Size {
@@ -91,4 +99,25 @@ fn read_tail(words: [[u8]], start: Size, edit verdicts: Verdicts) {
   verdicts.reject(start, end, :remark)
   verdicts.reject(end, words.size, :after_end)
   if end < words.size and words[end] == "=" { verdicts.accept(end, end + 1) }
+}
+
+// Whether a marker that would have opened a section comes after an =, and before any next forecast.
+fn has_section_after_end(words: [[u8]], body_end: Size, valid: Period) -> Bool {
+  var at = body_end
+  while at < words.size and not starts_forecast(words, at) {
+    // A remark runs to the next =.
+    if words[at] != "=" {
+      at += 1
+      continue
+    }
+
+    start = at + 1
+    at = find_body_end(words, start)
+
+    // This is only a trial, so the groups are still reported as coming after the end.
+    var trial = Verdicts.new(at - start)
+    if read_sections(words[start..at], 0, valid, edit trial).size > 1 { return true }
+  }
+
+  false
 }

@@ -8,7 +8,7 @@ import ./header { Header }
 import ./sections { Section }
 import ./wording { describe }
 
-// Returns a line for the header, one for each section, and a warning if any of it went unread.
+// Returns a line for the header, one for each section, and warnings of what went unread.
 pub fn summarize(bulletin: Bulletin) -> Text {
   var summary = "{title(bulletin.header)}.\n"
   for section in bulletin.sections {
@@ -18,6 +18,10 @@ pub fn summarize(bulletin: Bulletin) -> Text {
   missed = bulletin.unread.count(is_in_forecast)
   if missed > 0 {
     summary.add("This leaves out {missed.with_noun("group", "groups")} that couldn't be read.\n")
+  }
+
+  if bulletin.is_cut_short {
+    summary.add("More of this forecast may follow its end mark, and is left out.\n")
   }
 
   summary

@@ -39,6 +39,13 @@ test "the next forecast's sections get no warning" {
   expect forecast(rest).summary.lines().size == 2
 }
 
+test "a remark's marker gets no warning, but a remark stops at an end mark" {
+  expect forecast(each("= RMK FM072000 MOD TURB=", " RMK FM072000 MOD TURB=")).summary
+    == forecast("=").summary
+  expect forecast("{each("", "=")} RMK MOD TURB= FM072000 0200 FG=").summary
+    == forecast("=").summary + warning
+}
+
 table Piece    | text: Str {
   end_mark     | "="
   from         | "FM072000 00000KT 0200 FG"
