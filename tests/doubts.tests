@@ -70,3 +70,21 @@ test "the summary warns, once, just when an end mark costs a section" (pieces: L
   expect ended.summary.count(warning) == if is_short { 1 } else { 0 }
   expect ended.summary.ends_with(warning) == is_short
 }
+
+test "a storm whose odds are garbled is left out, and not shown without them" {
+  (marker, count) = each(("PROB 30 TEMPO", 6), ("PROB3 0 TEMPO", 6), ("PRO30 INTER", 5))
+  storm = "{marker} 0718/0720 3000 TSRA"
+  rest = " {storm} BECMG 0719/0720 18015KT="
+  without = forecast(" BECMG 0719/0720 18015KT=")
+  expect forecast(rest).sections.map(section => section.kind) == [:initial, :becoming]
+  expect forecast(rest).hours == without.hours
+  expect unread(rest) == all_for("bad_section", storm)
+  expect forecast(rest).summary
+    == without.summary + "This leaves out {count} groups that couldn't be read.\n"
+}
+
+test "a temporary section is kept after any other unread group" {
+  rest = " XYZ TEMPO 0718/0720 3000 TSRA="
+  expect forecast(rest).sections == forecast(" TEMPO 0718/0720 3000 TSRA=").sections
+  expect unread(rest) == "XYZ:unknown"
+}
