@@ -23,7 +23,7 @@ pub spec fn are_sections_of(
 }
 
 // The opening conditions come first. Then the sections are in the bulletin's order, and each has
-// the kind and the period that its marker gives.
+// the kind and the period that its marker gives. None has been parted from its odds.
 spec fn are_placed(
   sections: [Section],
   places: [Place],
@@ -42,6 +42,7 @@ spec fn are_placed(
       place = places[index]
       places[index - 1].end <= place.marker
         and spells_marker(words[place.marker..place.first], sections[index], valid)
+        and not follows_odds(words, start, place.marker)
     }
 }
 
@@ -50,8 +51,8 @@ spec fn are_placed(
 spec fn fills(elements: Elements, place: Place, words: [[u8]], reported: [Bool]) -> Bool {
   place.marker <= place.first <= place.end <= words.size <= reported.size
     and every at in place.marker..place.first { not reported[at] }
-    and every at in place.first..place.end { not is_marker_piece(words[at]) }
-    and (place.end == words.size or is_marker_piece(words[place.end]))
+    and every at in place.first..place.end { not starts_marker(words, at) }
+    and (place.end == words.size or starts_marker(words, place.end))
     and are_read_from(elements, words[place.first..place.end], reported[place.first..place.end])
 }
 
@@ -62,8 +63,8 @@ spec fn leave_out_only_reported(places: [Place], start: Int, end: Int, reported:
   }
 }
 
-// A sound marker always opens a section, unless a PROB before it or a period after it could be
-// part of it.
+// A sound marker always opens a section, unless odds before it or a period after it could be part
+// of it.
 spec fn miss_no_marker(
   places: [Place],
   words: [[u8]],
@@ -73,7 +74,7 @@ spec fn miss_no_marker(
 ) -> Bool {
   every marker in start..end {
     every first in marker + 1..=words.size {
-      if is_sound_marker(words, marker, first, valid) {
+      if is_sound_marker(words, marker, first, valid) and not follows_odds(words, start, marker) {
         any place in places { place.marker == marker and place.first == first }
       }
     }
@@ -123,16 +124,41 @@ spec fn spells_odds(word: [u8], percent: Int) -> Bool {
     and percent == (Int(word[4]) - 48) * 10 + Int(word[5]) - 48
 }
 
+// Whether this group is a TEMPO or INTER that comes straight after odds, sound or garbled, in the
+// body that begins at `start`.
+spec fn follows_odds(words: [[u8]], start: Int, at: Int) -> Bool {
+  0 <= start < at < words.size
+    and words[at] is "TEMPO" | "INTER"
+    and (is_odds_piece(words[at - 1]) or (start <= at - 2 and has_split_odds(words, at - 2)))
+}
+
+// Whether this group and the next are odds with a stray space in them, before a TEMPO or INTER.
+spec fn has_split_odds(words: [[u8]], at: Int) -> Bool {
+  if not 0 <= at < words.size - 2 or words[at + 2] is not "TEMPO" | "INTER" { return false }
+  (first, rest) = (words[at], words[at + 1])
+  (first.size > 0
+      and rest.size > 0
+      and any percent in 0..100 { spells_odds(first + rest, percent) })
+    or (first == "PRO" and rest is "30" | "40")
+    or (first == "PROB" and rest == "0")
+}
+
+spec fn is_odds_piece(word: [u8]) -> Bool {
+  word.starts_with("PROB") or is_slip_of(word, "PROB30") or is_slip_of(word, "PROB40")
+}
+
+spec fn starts_marker(words: [[u8]], at: Int) -> Bool {
+  0 <= at < words.size and (is_marker_piece(words[at]) or has_split_odds(words, at))
+}
+
 // Whether the group is part of a marker, sound or garbled, or starts a note. NOTES.md lists them.
 pub spec fn is_marker_piece(word: [u8]) -> Bool {
   ends_in_time = word.size >= 7 and every c in word[word.size - 6..] { '0' <= c <= '9' }
   (word.size >= 9 and has_period_shape(word[word.size - 9..]))
-    or word.starts_with("PROB")
+    or is_odds_piece(word)
     or is_slip_of(word, "TEMPO")
     or is_slip_of(word, "INTER")
     or is_slip_of(word, "BECMG")
-    or is_slip_of(word, "PROB30")
-    or is_slip_of(word, "PROB40")
     or word is "FM" | "F" | "WND" | "RM" | "RK" | "RAK" | "RMA"
     or word is "QNH" | "Q" | "AFT" | "TIL" | "TILL" | "TL" | "BY"
     or (word.starts_with("FM") and any c in word { '0' <= c <= '9' })

@@ -1,6 +1,7 @@
 // Checks that an answer looks no surer than its bulletin is.
 
 import ../taf { Arrival, Forecast, decode }
+import ./slips { garblings }
 
 const arrival = Arrival { year: 2027, month: 1, day: 7 }
 const start = "TAF EGLL 071700Z 0718/0722 24010KT 9999 SCT030"
@@ -83,8 +84,45 @@ test "a storm whose odds are garbled is left out, and not shown without them" {
     == without.summary + "This leaves out {count} groups that couldn't be read.\n"
 }
 
+test "no slip in the odds gives a section that has none" {
+  keyword = each("TEMPO", "INTER")
+  for odds in garblings(each("PROB30", "PROB40")) {
+    sections = decode(concat([start, " ", odds, " {keyword} 0718/0720 TSRA"]), arrival).sections
+    has_odds = sections[1..].all(section => section.percent is not none)
+    expect (odds.utf8_lossy(), has_odds) == (odds.utf8_lossy(), true)
+  }
+}
+
+test "odds that a space has split are reported with their section, whatever comes before" {
+  before = each("", " TEMPO 0719/0721", " FM072000 0200")
+  (keyword, cut) = (each("TEMPO", "INTER"), each(1..6))
+  for percent in 0..100 {
+    odds = "PROB{percent.zero_pad(2)}"
+    storm = "{odds.first_bytes(cut)} {odds.last_bytes(6 - cut)} {keyword} 0718/0720 TSRA"
+    expect forecast("{before} {storm}").sections == forecast(before).sections
+    expect unread("{before} {storm}") == all_for("bad_section", storm)
+  }
+}
+
 test "a temporary section is kept after any other unread group" {
-  rest = " XYZ TEMPO 0718/0720 3000 TSRA="
+  (stray, reason) = each(
+    ("XYZ", "unknown"),
+    ("30", "unknown"),
+    ("P", "unknown"),
+    ("P ROB3X", "unknown"),
+    ("PROB XYZ", "bad_section"),
+    ("PROB 3", "bad_section"),
+    ("PROB 300", "bad_section"),
+    ("PROB 30 XYZ", "bad_section"),
+    ("PRO30 0718/0720", "bad_section"),
+  )
+  rest = " {stray} TEMPO 0718/0720 3000 TSRA="
   expect forecast(rest).sections == forecast(" TEMPO 0718/0720 3000 TSRA=").sections
-  expect unread(rest) == "XYZ:unknown"
+  expect unread(rest) == all_for(reason, stray)
+}
+
+test "garbled odds cost no other kind of section" {
+  odds = each("PROB 30", "PRO30", "P ROB50")
+  section = each("BECMG 0719/0720 RA", "FM072000 RA", "PROB40 TEMPO 0719/0720 RA")
+  expect forecast(" {odds} {section}").sections == forecast(" {section}").sections
 }
