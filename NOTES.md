@@ -18,8 +18,6 @@ SPEC.md leaves these open. Each has the answer that the library gives today.
   The alternative is to return a list of forecasts.
 - **Is a number after an unknown word a visibility?** Yes, as in XYZ 4000, unless the word is one
   that starts a note (below). Reporting them all would lose the visibility after a garbled wind.
-- **Should a TEMPO whose odds are garbled be kept?** After PROB 30 or PRO30 it's kept with no
-  percent, so it looks surer than it is. After PROB3X it's left out. The odds are reported.
 - **Should a valid period of over 30 hours be refused?** It isn't, so one wrong digit can stretch a
   forecast to two weeks. Refusing would also cut a hostile bulletin's memory about twelvefold.
 
@@ -58,6 +56,10 @@ SPEC.md leaves these open. Each has the answer that the library gives today.
     two or more characters of one, or the last three or more;
   - F or FM alone, or a group that begins with FM and has a digit;
   - a group that ends in six digits, with an M or just one or two characters before them.
+- A TEMPO or INTER that comes straight after garbled odds is left out, and reported with them as a
+  bad section. Those are the garbled forms of PROB above, including PRO 30, PRO 40 and PROB 0, where
+  a space has taken a character's place. They're also PROB and any two digits that a stray space has
+  split, as in PROB 30 or P ROB50. After any other unread group, it's kept.
 - A second wind in one section is taken for a lost marker, and the rest of that section is reported.
   So is a wind that has both a read and an unread group before it.
 - WND, QNH, Q, AFT, TIL, TILL, TL and BY start a note, and the rest of that section is reported.

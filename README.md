@@ -83,8 +83,10 @@ terms are in the files named src/*_rules.stet and in src/groups.stet.
   `=`, or is reported. Each report is the exact position of one group, in the bulletin's order.
 - The opening conditions come first. Each other section has the kind, period and percent that its
   marker gives, in the bulletin's order.
-- Between the header and the end of the body, a sound marker always opens a section, unless a PROB
+- Between the header and the end of the body, a sound marker always opens a section, unless odds
   before it or a stray period after it could be part of it.
+- A TEMPO or INTER that comes straight after odds never opens a section without them, even if
+  they're garbled in the ways that NOTES.md lists.
 - A section says all that its unreported groups do, and nothing else. Its groups stop at the next
   note or marker, even one that's garbled in the ways that NOTES.md lists. So what's written under
   TEMPO never gets into a lasting section.
@@ -127,7 +129,8 @@ The sample bulletins were written by hand, and not taken from a live feed.
 Some damage can't be seen. A slip that turns one real group into another is read as written. If a
 marker's period is garbled and its keyword has two slips, or a 'from' section has a slip in both and
 no wind, the groups after it may join the section before. A remark is read as more of the forecast
-if it starts with no word that NOTES.md lists, and so is a marker after RM, RK, RAK or RMA.
+if it starts with no word that NOTES.md lists, and so is a marker after RM, RK, RAK or RMA. If an
+early = has no sound marker after it, the groups there are reported, but the summary has no warning.
 
 `taf_describe` and `taf_explain` check their arguments on each call, and abort on a malformed one.
 What `taf_decode` returned is always well formed.

@@ -49,7 +49,9 @@ pub fn read_sections(
   spec var places: [Place] = [Place { marker: start, first: start, end }]
   while end < words.size {
     invariant start <= end <= words.size and verdicts.differ_only_in(old verdicts, start, end)
-    invariant end == words.size or is_marker_piece(words[end])
+    invariant end == words.size or starts_marker(words, end)
+    invariant not follows_odds(words, start, end)
+    invariant end == start or not has_split_odds(words, end - 1)
     invariant every place in places { place.end <= end }
     invariant places.size <= end + 1
     invariant are_placed(sections, places, words, start, valid, verdicts.reported()[..words.size])
@@ -141,8 +143,30 @@ fn parse_element(words: [[u8]]) -> (Elements?, Size) {
 pub fn is_marker(word: [u8]) -> Bool {
   claim result == is_marker_piece(word)
 
-  is_odds = word.starts_with("PROB") or resembles(word, "PROB30") or resembles(word, "PROB40")
-  is_odds or is_change_keyword(word) or looks_like_period(word.last_items(9)) or starts_note(word)
+  is_odds(word)
+    or is_change_keyword(word)
+    or looks_like_period(word.last_items(9))
+    or starts_note(word)
+}
+
+fn is_odds(word: [u8]) -> Bool {
+  word.starts_with("PROB") or resembles(word, "PROB30") or resembles(word, "PROB40")
+}
+
+// Whether this group and the next are the odds of a TEMPO or INTER, with a stray space in them.
+fn starts_split_odds(words: [[u8]], at: Size) -> Bool {
+  require at < words.size
+  claim result == has_split_odds(words, at)
+
+  [first, rest, "TEMPO" | "INTER", ..] = words[at..] else return false
+
+  // The space may be in place of a character. Anywhere else in PROB30 or PROB40, that leaves a last
+  // piece which is_odds knows.
+  if (first, rest) is ("PRO", "30" | "40") | ("PROB", "0") { return true }
+  if not 0 < first.size < 6 or first.size + rest.size != 6 { return false }
+  var joined = copy first
+  joined.extend(rest)
+  parse_percent(joined) is not none
 }
 
 // Whether the rest of the section is free text, whose words and numbers could pass for groups.
@@ -192,11 +216,11 @@ pub fn resembles(word: [u8], keyword: [u8]) -> Bool {
 fn next_marker(words: [[u8]], start: Size) -> Size {
   require start <= words.size
   claim start <= result <= words.size
-  claim every at in start..result { not is_marker_piece(words[at]) }
-  claim result == words.size or is_marker_piece(words[result])
+  claim every at in start..result { not starts_marker(words, at) }
+  claim result == words.size or starts_marker(words, result)
 
   for at in start..words.size {
-    if is_marker(words[at]) { return at }
+    if is_marker(words[at]) or starts_split_odds(words, at) { return at }
   }
 
   words.size
@@ -206,13 +230,28 @@ fn next_marker(words: [[u8]], start: Size) -> Size {
 fn marker_end(words: [[u8]], start: Size) -> Size {
   require start < words.size
   claim start < result <= words.size
+  claim not follows_odds(words, start, result) and not has_split_odds(words, result - 1)
 
-  var end = start + 1
-  if end < words.size and words[start].starts_with("PROB") and is_change_keyword(words[end]) {
-    end += 1
+  // A sound marker is taken whole, and never as a part of another.
+  claim every valid: Period {
+    every marker in start..result {
+      every first in marker + 1..=words.size {
+        if is_sound_marker(words, marker, first, valid) and not follows_odds(words, start, marker) {
+          marker == start and first == result
+        }
+      }
+    }
   }
 
+  var end = if starts_split_odds(words, start) { start + 3 } else { start + 1 }
+  while end < words.size and are_odds_and_keyword(words[end - 1], words[end]) { end += 1 }
   if end < words.size and looks_like_period(words[end]) { end + 1 } else { end }
+}
+
+// A temporary section stands or falls with its odds, since without them it would look too sure.
+fn are_odds_and_keyword(first: [u8], second: [u8]) -> Bool {
+  if second is "TEMPO" | "INTER" { return is_odds(first) }
+  first.starts_with("PROB") and is_change_keyword(second)
 }
 
 // Returns the section that this marker opens, with no elements yet.

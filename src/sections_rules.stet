@@ -117,11 +117,11 @@ spec fn spells_marker(marker: [[u8]], section: Section, valid: Period) -> Bool {
 }
 
 spec fn spells_odds(word: [u8], percent: Int) -> Bool {
-  word.size == 6
-    and word.starts_with("PROB")
-    and '0' <= word[4] <= '9'
-    and '0' <= word[5] <= '9'
-    and percent == (Int(word[4]) - 48) * 10 + Int(word[5]) - 48
+  has_odds_shape(word) and percent == (Int(word[4]) - 48) * 10 + Int(word[5]) - 48
+}
+
+spec fn has_odds_shape(word: [u8]) -> Bool {
+  word.size == 6 and word.starts_with("PROB") and '0' <= word[4] <= '9' and '0' <= word[5] <= '9'
 }
 
 // Whether this group is a TEMPO or INTER that comes straight after odds, sound or garbled, in the
@@ -136,9 +136,7 @@ spec fn follows_odds(words: [[u8]], start: Int, at: Int) -> Bool {
 spec fn has_split_odds(words: [[u8]], at: Int) -> Bool {
   if not 0 <= at < words.size - 2 or words[at + 2] is not "TEMPO" | "INTER" { return false }
   (first, rest) = (words[at], words[at + 1])
-  (first.size > 0
-      and rest.size > 0
-      and any percent in 0..100 { spells_odds(first + rest, percent) })
+  (0 < first.size < 6 and has_odds_shape(first + rest))
     or (first == "PRO" and rest is "30" | "40")
     or (first == "PROB" and rest == "0")
 }

@@ -119,12 +119,16 @@ test "a slip in one section costs no group of another" {
   }
 }
 
-test "a slip never costs a section without a warning in the summary" {
+test "a slip that costs a section gets a warning in the summary" {
   index = each(1..parts.size)
   for slip in slips_between(start_of(index), start_of(index + 1)) {
     forecast = decode(slip.applied(), arrival)
     has_warning = forecast.summary.contains("leaves out") or forecast.summary.contains("left out")
-    expect (slip, forecast.sections.size == parts.size or has_warning) == (slip, true)
+    is_silent = forecast.sections.size < parts.size and not has_warning
+
+    // An = in place of the last marker's first byte leaves none that would have opened a section.
+    hides_last = slip == Slip { start: start_of(8), end: start_of(8) + 1, bytes: ['='] }
+    expect (slip, is_silent) == (slip, hides_last)
   }
 }
 
