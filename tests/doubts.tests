@@ -1,6 +1,6 @@
 // Checks that an answer looks no surer than its bulletin is.
 
-import ../taf { Arrival, Forecast, decode }
+import ../taf { Arrival, Forecast, decode, describe }
 import ./slips { garblings }
 
 const arrival = Arrival { year: 2027, month: 1, day: 7 }
@@ -125,4 +125,20 @@ test "garbled odds cost no other kind of section" {
   odds = each("PROB 30", "PRO30", "P ROB50")
   section = each("BECMG 0719/0720 RA", "FM072000 RA", "PROB40 TEMPO 0719/0720 RA")
   expect forecast(" {odds} {section}").sections == forecast(" {section}").sections
+}
+
+test "a pressure or a time after an unknown word isn't a visibility" {
+  note = each("QFE 0998", "AT 1900")
+  rest = " BECMG 0718/0719 18015KT {note} BKN010="
+  expect forecast(rest).hours == forecast(" BECMG 0718/0719 18015KT BKN010=").hours
+  expect describe(forecast(rest).hours[1].prevailing)
+    == "wind from the south at 15 knots; visibility over 10 km; broken clouds at 1,000 feet"
+  expect unread(rest) == all_for("unknown", note)
+}
+
+test "a visibility is still read after a garbled wind" {
+  rest = " BECMG 0718/0719 18O15KT 4000 RA="
+  expect describe(forecast(rest).hours[1].prevailing)
+    == "wind from the southwest at 10 knots; visibility 4 km; rain; scattered clouds at 3,000 feet"
+  expect unread(rest) == "18O15KT:unknown"
 }
