@@ -219,7 +219,7 @@ spec fn has_verdict(reported: [Bool], count: Int, is_reported: Bool) -> Bool {
 // What this group names, alone or as half of a distance such as 1 1/2SM.
 spec fn named_by(groups: [[u8]], at: Int) -> Elements? {
   opaque
-  if not 0 <= at < groups.size { return none }
+  if not 0 <= at < groups.size or is_number_after_word(groups, at) { return none }
   if at + 1 < groups.size
       and Visibility.parse_pair(groups[at], groups[at + 1]) is some(visibility) {
     return Elements { visibility }
@@ -243,4 +243,13 @@ spec fn is_wind(groups: [[u8]], at: Int) -> Bool {
 // Whether this group is the second half of a distance.
 spec fn ends_pair(groups: [[u8]], at: Int) -> Bool {
   0 < at < groups.size and Visibility.parse_pair(groups[at - 1], groups[at]) is not none
+}
+
+// Whether this group is four digits, straight after an unknown one that's made only of letters.
+spec fn is_number_after_word(groups: [[u8]], at: Int) -> Bool {
+  0 < at < groups.size
+    and groups[at].size == 4
+    and every c in groups[at] { '0' <= c <= '9' }
+    and every c in groups[at - 1] { c is 'A'..='Z' | 'a'..='z' }
+    and Elements.parse(groups[at - 1]) is none
 }

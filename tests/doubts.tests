@@ -142,3 +142,18 @@ test "a visibility is still read after a garbled wind" {
     == "wind from the southwest at 10 knots; visibility 4 km; rain; scattered clouds at 3,000 feet"
   expect unread(rest) == "18O15KT:unknown"
 }
+
+test "a number after an unknown word changes nothing, in any section" {
+  marker = each("FM072000", "BECMG 0718/0719", "TEMPO 0718/0720", "PROB30 0718/0720")
+  (before, after) = each(("", ""), ("18015KT", "RA BKN010"), ("4000", "RA"), ("RA", "4000"))
+  note = "{each("T", "AT", "qfe", "ALTIMETER")} {each("0000", "0998", "9999")}"
+  rest = " {marker} {before} {note} {after}"
+  expect forecast(rest).sections == forecast(" {marker} {before} {after}").sections
+  expect unread(rest) == all_for("unknown", note)
+}
+
+test "any other visibility is still read" {
+  groups = each("RA 0800", "NSC SKC 0800", "QFE1 0800", "Q-E 0800", "QFE RA 0800", "QFE 1/2SM")
+  expect forecast(" FM072000 {groups}").sections[1].elements.visibility is not none
+  expect decode("EGLL 0718/0722 {each("AMD", "COR")} 0800", arrival).unread.is_empty()
+}
