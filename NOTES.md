@@ -16,8 +16,6 @@ SPEC.md leaves these open. Each has the answer that the library gives today.
   others are reported as unread, so the caller can decode again from the first of those. But if
   the first is NIL, CNL or refused, there are no positions, and the caller has to cut at the =.
   The alternative is to return a list of forecasts.
-- **Is a number after an unknown word a visibility?** Yes, as in XYZ 4000, unless the word is one
-  that starts a note (below). Reporting them all would lose the visibility after a garbled wind.
 - **Should a valid period of over 30 hours be refused?** It isn't, so one wrong digit can stretch a
   forecast to two weeks. Refusing would also cut a hostile bulletin's memory about twelvefold.
 
@@ -63,6 +61,8 @@ SPEC.md leaves these open. Each has the answer that the library gives today.
 - A second wind in one section is taken for a lost marker, and the rest of that section is reported.
   So is a wind that has both a read and an unread group before it.
 - WND, QNH, Q, AFT, TIL, TILL, TL and BY start a note, and the rest of that section is reported.
+- Four digits straight after an unknown group that's made only of letters, as in QFE 0998, are
+  reported as unknown too. The rest of that section is read as usual.
 - Of two other groups that give the same element and don't add up, as in 9999 CAVOK, the first holds
   and the second is reported. So is a ninth weather group or cloud layer, where the code allows
   three and four.

@@ -58,6 +58,8 @@ int main(void) {
 
 It reads wind, visibility, weather and cloud groups, CAVOK and NSW, and FM, BECMG, TEMPO, INTER and
 PROB sections. Anything else is reported as unread, including temperatures, wind shear and remarks.
+Four digits after an unknown word are unread too, since QFE 0998 is a pressure. So a real visibility
+is sometimes lost that way, as in XYZ 4000, though it's always reported.
 [NOTES.md](NOTES.md) has the choices that it makes where a bulletin is unclear.
 
 ## What's proved
@@ -90,6 +92,8 @@ terms are in the files named src/*_rules.stet and in src/groups.stet.
 - A section says all that its unreported groups do, and nothing else. Its groups stop at the next
   note or marker, even one that's garbled in the ways that NOTES.md lists. So what's written under
   TEMPO never gets into a lasting section.
+- Four digits straight after an unknown group that's made only of letters, in the same section, are
+  reported, and don't count as a readable group.
 - A wind that has both a read and an unread group before it in its section is reported, with the
   rest of that section. Any other readable group in a section is reported only if another group
   gives the section that element, or it follows a wind that's reported.

@@ -90,6 +90,7 @@ fn read_elements(words: [[u8]], start: Size, edit verdicts: Verdicts) -> Element
   var elements = Elements {}, next = start, has_read = false, has_skipped = false
   while next < words.size {
     invariant start <= next <= words.size and not ends_pair(groups, next - start)
+    invariant not is_number_after_word(groups, next - start)
     invariant verdicts.differ_only_in(old verdicts, start, next)
     invariant are_read_up_to(elements, groups, verdicts.reported()[start..words.size], next - start)
     invariant has_read == has_verdict(verdicts.reported()[start..words.size], next - start, false)
@@ -135,7 +136,14 @@ fn parse_element(words: [[u8]]) -> (Elements?, Size) {
     return (Elements { visibility }, 2)
   }
 
-  (Elements.parse(words[0]), 1)
+  // The number after an unknown word may be a pressure or a time, as in QFE 0998 or AT 1900.
+  named = Elements.parse(words[0])
+  if named is none and starts_with_word_and_number(words) { (none, 2) } else { (named, 1) }
+}
+
+fn starts_with_word_and_number(words: [[u8]]) -> Bool {
+  [word, number, ..] = words else return false
+  word.all(c => c.is_letter()) and number.size == 4 and is_digits(number)
 }
 
 // Whether a note or a section starts here, even one that can't be read. A period that follows no

@@ -50,8 +50,17 @@ test "a visibility may take two groups" {
 }
 
 test "a stray group is reported, and the rest of its section is read" {
-  expect sections_of("27010KT XYZ 4000 2000 RA") == sections_of("27010KT 4000 RA")
-  expect unread_of("27010KT XYZ 4000 2000 RA") == "XYZ:unknown 2000:conflicting"
+  expect sections_of("27010KT XY7 4000 2000 RA") == sections_of("27010KT 4000 RA")
+  expect unread_of("27010KT XY7 4000 2000 RA") == "XY7:unknown 2000:conflicting"
+}
+
+test "a stray word takes just one number with it" {
+  expect sections_of("27010KT XYZ 4000 2000 RA") == sections_of("27010KT 2000 RA")
+  expect unread_of("27010KT XYZ 4000 2000 RA") == "XYZ:unknown 4000:unknown"
+}
+
+test "a word that's known, but conflicts, takes none" {
+  expect unread_of("RA NSW 4000") == "NSW:conflicting"
 }
 
 test "a section with a bad marker is left out whole, and the next is read" {
