@@ -1,6 +1,6 @@
 // Checks that an answer looks no surer than its bulletin is.
 
-import ../taf { Arrival, Forecast, decode, describe }
+import ../taf { Arrival, Forecast, decode, describe, explain }
 import ./slips { garblings }
 
 const arrival = Arrival { year: 2027, month: 1, day: 7 }
@@ -156,4 +156,22 @@ test "any other visibility is still read" {
   groups = each("RA 0800", "NSC SKC 0800", "QFE1 0800", "Q-E 0800", "QFE RA 0800", "QFE 1/2SM")
   expect forecast(" FM072000 {groups}").sections[1].elements.visibility is not none
   expect decode("EGLL 0718/0722 {each("AMD", "COR")} 0800", arrival).unread.is_empty()
+}
+
+test "a valid period of over 36 hours is refused" {
+  expect decode("TAF EGLL 071700Z 0718/0906 24010KT 9999 SCT030=", arrival).hours.size == 36
+
+  text = "TAF EGLL 071700Z {each("0718/0907", "0718/1824")} {each("24010KT 9999 SCT030", "CNL")}="
+  expect decode(text, arrival) fails :bad_valid_period
+  expect (decode(text, arrival).summary catch problem { explain(problem) })
+    == "the valid period runs backward, is over 36 hours long, or doesn't fit the arrival date"
+}
+
+test "that limit doesn't apply to NIL, or to a section's own period" {
+  expect decode("TAF EGLL 071700Z 0718/1824 NIL=", arrival) fails :missing("EGLL")
+
+  rest = " {each("BECMG", "TEMPO", "PROB30")} 0718/1824 RA="
+  period = forecast(rest).sections[1].period
+  expect period.end - period.start == 270 * 3600
+  expect unread(rest) == ""
 }
