@@ -53,6 +53,9 @@ export fn decode(bulletin: [u8], arrival: Arrival) -> Forecast fails Problem {
       and every index, hour in result.hours { hour.start == valid.start + index * 3600 }
   }
 
+  // No wrong digit stretches a forecast over days.
+  claim if succeeds { result.hours.size <= 36 }
+
   // The rules in src/timeline_rules.stet are about prevailing_at, so they hold of every hour.
   claim if succeeds {
     every hour in result.hours {

@@ -4,9 +4,10 @@
 part of calendar
 
 // Whether this text, such as 3118/0124, is this valid period in a bulletin that arrived on this
-// date. It starts from 25 days before the arrival to 2 days after.
+// date. It starts from 25 days before the arrival to 2 days after, and lasts at most 36 hours.
 pub spec fn spells_valid_period(text: [u8], period: Period, arrival: Date) -> Bool {
   spells_period(text, period, period.start)
+    and period.end - period.start <= 36 * 3600
     and spells_time(text[..4], period.start, arrival.day_number() - 25)
 }
 

@@ -17,12 +17,12 @@ data Setting {
 type Year = Int where 2023 <= it <= 2101
 type Month = Int where 1 <= it <= 12
 type HoursLeft = Int where 1 <= it <= 72
-type ValidHours = Int where 1 <= it <= 30
+type ValidHours = Int where 1 <= it <= 36
 type DaysLate = Int where -2 <= it <= 25
 
 // Sections are placed from the start of the forecast, and wrap around to stay inside it.
-type HalfHour = Int where 0 <= it < 60
-type StartHour = Int where 0 <= it < 30
+type HalfHour = Int where 0 <= it < 72
+type StartHour = Int where 0 <= it < 36
 type Length = Int where 1 <= it <= 12
 
 // Which of wind, visibility, weather and cloud a section names.
