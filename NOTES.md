@@ -16,8 +16,6 @@ SPEC.md leaves these open. Each has the answer that the library gives today.
   others are reported as unread, so the caller can decode again from the first of those. But if
   the first is NIL, CNL or refused, there are no positions, and the caller has to cut at the =.
   The alternative is to return a list of forecasts.
-- **Should a valid period of over 30 hours be refused?** It isn't, so one wrong digit can stretch a
-  forecast to two weeks. Refusing would also cut a hostile bulletin's memory about twelvefold.
 
 ## Rules that must always hold
 1. The timeline has every hour of the valid period exactly once, in order, and no other hour.
@@ -45,6 +43,8 @@ SPEC.md leaves these open. Each has the answer that the library gives today.
   first day to 14 days after it. One that fits no such date is refused and not guessed at.
 - A bulletin with NIL or CNL after its valid period, or NIL in place of it, gives no timeline. It's
   a problem that names the airport.
+- A valid period of over 36 hours is refused, as one that runs backward is, even with CNL after it.
+  With NIL, the period isn't looked at. A section's own period has no such limit.
 - A section whose marker or time is garbled, or that lies wholly outside the valid period, is left
   out, and all its groups are reported. The conditions before it carry on.
 - These count as garbled markers:

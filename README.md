@@ -54,7 +54,7 @@ int main(void) {
 - Text has no zero byte after it. `taf_describe` puts one hour's conditions into words.
 - The library keeps no state, so threads can decode at the same time, each with its own heap.
 - A real bulletin takes about 10 microseconds. The result has an entry for each hour of each
-  temporary section, so a hostile 64 KB bulletin can ask for a gigabyte. Keep the heap's `limit`.
+  temporary section, so a hostile 64 KB bulletin can ask for about 110 MB. Keep the heap's `limit`.
 
 It reads wind, visibility, weather and cloud groups, CAVOK and NSW, and FM, BECMG, TEMPO, INTER and
 PROB sections. Anything else is reported as unread, including temperatures, wind shear and remarks.
@@ -70,12 +70,13 @@ terms are in the files named src/*_rules.stet and in src/groups.stet.
 - Decoding ends, and never panics. It can still run out of memory.
 - A bulletin that begins like `TAF KJFK 311730Z 3118/0124`, with or without AMD or COR after the
   TAF, gives a forecast for that airport, however garbled the rest is. Its code has to be four
-  letters, and its period has to fit a real arrival date, with no NIL or CNL next.
+  letters, and its period has to fit a real arrival date and last at most 36 hours, with no NIL or
+  CNL next.
 - A header that's followed by NIL or CNL never gives a forecast.
 
 **Times**
 - The valid period is what the first group of that shape says, and starts from 25 days before the
-  arrival date to 2 days after.
+  arrival date to 2 days after. It's never over 36 hours long.
 - Its end, and each later section's times, are the ones that are written, on dates from 13 days
   before its first day to 14 days after.
 - The timeline has each hour of the valid period exactly once, in order.

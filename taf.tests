@@ -128,7 +128,10 @@ test "each refusal is explained" {
   (text, why) = each(
     ("3121/0103 CAVOK", "the bulletin has no airport code before its times"),
     ("EGLL CAVOK", "the bulletin has no valid period, such as 3118/0124"),
-    ("EGLL 3121/3103", "the valid period runs backward, or doesn't fit the arrival date"),
+    (
+      "EGLL 3121/3103",
+      "the valid period runs backward, is over 36 hours long, or doesn't fit the arrival date",
+    ),
     ("EGLL 3121/0103 CNL", "the forecast for EGLL is canceled"),
   )
   expect (decode(text, arrival).summary catch problem { explain(problem) }) == why

@@ -109,6 +109,9 @@ pub fn Window.read_period(self, text: [u8]) -> Period? {
   if start < end { Period { start, end } } else { none }
 }
 
+// Real forecasts run for up to 30 hours, so one that's much longer has a wrong digit in its period.
+const max_valid_hours = 36
+
 // Reads a forecast's valid period. The arrival date places its start, and the start places its end.
 pub fn read_valid_period(text: [u8], arrival: Date) -> Period? {
   claim if result is some(period) { period.is_whole_hours() }
@@ -118,7 +121,8 @@ pub fn read_valid_period(text: [u8], arrival: Date) -> Period? {
 
   if not looks_like_period(text) { return none }
   start = try Window.for_arrival(arrival).resolve(try Stamp.parse(text[..4]))
-  Window.around(start).read_period(text)
+  period = try Window.around(start).read_period(text)
+  if period.end - period.start <= max_valid_hours * seconds_per_hour { period } else { none }
 }
 
 // Whether the text has a period's shape, even if its numbers make no sense.

@@ -43,9 +43,16 @@ test "a start may be from 25 days before the arrival to 2 days after" {
   expect valid(each("0506/0512", "0306/0312"), "2027-01-31") == "none"
 }
 
-test "a period may end up to 14 days after its first day" {
-  expect valid("2518/0824", "2027-01-25") == "2027-01-25T18 to 2027-02-09T00"
-  expect valid("2518/0900", "2027-01-25") == "none"
+test "a valid period may last 36 hours, even across a month's end" {
+  expect valid("3118/0206", "2027-01-31") == "2027-01-31T18 to 2027-02-02T06"
+  expect valid(each("3118/0207", "3111/0124", "2518/0824"), "2027-01-31") == "none"
+}
+
+test "a section's period may end up to 14 days after the forecast's first day" {
+  // 18:00 on 25 January 2027.
+  window = Window.around(1_800_900_000)
+  expect window.read_period("2518/0824").map(period => shown(period.end)) == "2027-02-09T00"
+  expect window.read_period("2518/0900") is none
 }
 
 test "another day number means a date from 13 days before the first day to 14 days after" {

@@ -27,7 +27,8 @@ pub type Problem =
   | bad_arrival_date
   | no_station
   | no_valid_period
-  // The valid period runs backward, or has a day that doesn't fit the arrival date.
+  // The valid period runs backward, is over 36 hours long, or has a day that doesn't fit the
+  // arrival date.
   | bad_valid_period
   // NIL: no forecast was issued for this airport.
   | missing(Text)
@@ -40,7 +41,8 @@ Problem is Shown {
       :bad_arrival_date => "the arrival date isn't a real date"
       :no_station => "the bulletin has no airport code before its times"
       :no_valid_period => "the bulletin has no valid period, such as 3118/0124"
-      :bad_valid_period => "the valid period runs backward, or doesn't fit the arrival date"
+      :bad_valid_period =>
+        "the valid period runs backward, is over 36 hours long, or doesn't fit the arrival date"
       :missing(station) => "no forecast was issued for {station}"
       :canceled(header) => "the forecast for {header.station} is canceled"
     }

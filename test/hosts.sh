@@ -21,12 +21,14 @@ dist/show_taf 2027-01-31 < hosts/c/sample.txt > dist/sample.out
 diff hosts/c/sample.expected dist/sample.out
 refuses 1 "show_taf: no forecast was issued for EGLL" 2027-01-31 "TAF EGLL 312000Z NIL="
 refuses 1 "show_taf: the arrival date isn't a real date" 2027-02-31 "EGLL 3121/0103 CAVOK"
+refuses 1 "show_taf: the valid period runs backward, is over 36 hours long, or doesn't fit the arrival date" \
+  2027-01-31 "KJFK 3100/1424 CAVOK"
 refuses 2 "usage: show_taf YYYY-MM-DD < bulletin" today ""
 
-# 64 KB of sections that each last two weeks would take a gigabyte.
+# 64 KB of sections that each last for all 36 hours would take about 110 MB.
 weather=$(yes DZRASNSGICPLGRGSUPBRFGFUVADUSAHZPYPOSQFCSSDS | head -n 8)
-sections=$(yes TEMPO 3100/1424 | head -n 4000)
-message=$(echo "KJFK 3100/1424 $weather $sections" | dist/show_taf 2027-01-31 2>&1 > /dev/null) ||
+sections=$(yes TEMPO 3100/0112 | head -n 4000)
+message=$(echo "KJFK 3100/0112 $weather $sections" | dist/show_taf 2027-01-31 2>&1 > /dev/null) ||
   message="$?: $message"
 [ "$message" = "1: show_taf: out of memory" ] || { echo "a hostile bulletin wasn't stopped: $message"; exit 1; }
 
