@@ -49,6 +49,12 @@ test "whatever is lost or garbled in a header, no other word is named as the air
   }
 }
 
+test "either a wind or a cloud group shows that a later period isn't a header's" {
+  groups = each("24010KT P6SM", "24O10KT P6SM SCT030")
+  text = "KJFK 071700Z 0718/O824 {groups} AMD NOT SKED 0800/0803="
+  expect decode(text, Arrival { year: 2027, month: 1, day: 7 }) fails :no_valid_period
+}
+
 test "a sound header is found after any heading" {
   heading = each("ZCZC 0123", "FTIN31 VAPO 311700", "METAR KLGA 311751Z 27010KT 10SM CLR TAF")
   header = each("KJFK 311730Z 3118/0124", "KJFK 311730 3118/0124", "AMD KJFK 3118/0124")
