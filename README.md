@@ -72,6 +72,8 @@ terms are in the files named src/*_rules.stet and in src/groups.stet.
   TAF, gives a forecast for that airport, however garbled the rest is. Its code has to be four
   letters, and its period has to fit a real arrival date and last at most 36 hours, with no NIL or
   CNL next.
+- A forecast is amended just when its header has an AMD that isn't reported as unread, and likewise
+  for corrected and COR. So a label that's reported as part of a heading doesn't count.
 - A header that's followed by NIL or CNL never gives a forecast.
 
 **Times**

@@ -42,6 +42,9 @@ pub spec fn is_header_of(header: Header, words: [[u8]], end: Int, reported: [Boo
   end <= words.size <= reported.size
     and words.get(end) is not some("NIL" | "CNL")
     and every at in 0..end { reported[at] or is_in_header(words[at], header) }
+    // Only the header's own labels count, and not those in a heading.
+    and header.is_amended == any at in 0..end { words[at] == "AMD" and not reported[at] }
+    and header.is_corrected == any at in 0..end { words[at] == "COR" and not reported[at] }
     and any period_at in 0..end {
       every at in 0..end { has_period_shape(words[at]) == (at == period_at) }
         and not reported[period_at]

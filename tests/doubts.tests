@@ -175,3 +175,12 @@ test "that limit doesn't apply to NIL, or to a section's own period" {
   expect period.end - period.start == 270 * 3600
   expect unread(rest) == ""
 }
+
+test "a label in a heading doesn't make the forecast amended or corrected" {
+  heading = "{each("AMD", "COR")} NOT SKED"
+  headed = decode("{heading} {start}=", arrival)
+  expect headed.header.station == "EGLL"
+  expect not headed.header.is_amended and not headed.header.is_corrected
+  expect headed.unread.map(group => (group.offset, group.size, group.reason))
+    == [(0, 3, :heading), (4, 3, :heading), (8, 4, :heading)]
+}
