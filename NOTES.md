@@ -1,21 +1,12 @@
 # Notes
 
 ## Open questions
-SPEC.md leaves these open. Each has the answer that the library gives today.
+Each has the answer that the library gives today.
 
-- **When does a 'becoming' change prevail?** At the end of its window. During the window the old
-  conditions prevail, and the new ones are possible.
-- **What prevails in an hour that a 'from' section splits, as FM071530 does?** What held at the top
-  of the hour. The new conditions are possible in that hour, and prevail from the next.
-- **Does a 'from' section end a temporary or becoming section that's still running?** Yes, if that
-  section is written before it. One that's written after it runs on, since some countries list all
-  their temporary sections last. So does one that starts with the 'from' section or later.
-- **How late can a bulletin be?** Its valid period is taken to start between 25 days before the
-  arrival date and 2 days after. Those 28 days never hold a day number twice.
-- **Can a bulletin hold several airports?** Only the first forecast is decoded. The groups of the
-  others are reported as unread, so the caller can decode again from the first of those. But if
-  the first is NIL, CNL or refused, there are no positions, and the caller has to cut at the =.
-  The alternative is to return a list of forecasts.
+- **Are PRO 30, PRO 40 and PROB 0 garbled odds?** Yes, as PROB30 or PROB40 with a space in place of
+  one character. Otherwise one slip could still show a 30% storm with no odds.
+- **Does a marker that's after both a remark and an = get the summary's warning?** In RMK ...=
+  FM072000 it does, since the remark has ended. In = RMK FM072000 it doesn't, since it's in one.
 
 ## Rules that must always hold
 1. The timeline has every hour of the valid period exactly once, in order, and no other hour.
@@ -32,13 +23,19 @@ SPEC.md leaves these open. Each has the answer that the library gives today.
   it, which is one byte that's lost, changed or added.
 - The office in a heading such as FTUS41 KOKX 311700 isn't taken for the airport. A header with no
   TAF in it is refused if a wind or cloud group comes before it.
-- The next forecast is known by an = or TAF, or by an airport code and a time that ends in Z. It's
-  also known by a code, any labels and time, a period and a wind, unless the code could be weather
-  or a marker, as VAPO could. With none of those, its sections are taken for the first airport's.
+- Only the first airport's forecast is decoded. The groups of the others are reported as unread, so
+  the caller can decode again from the first of those. But if the first is NIL, CNL or refused,
+  there are no positions, and the caller has to cut at the =.
+- The next forecast is known by TAF, or by an airport code and a time that ends in Z. It's also
+  known by a code, any labels and time, a period and a wind, unless the code could be weather or a
+  marker, as VAPO could. With none of those, its sections are taken for the first airport's, though
+  after an = they only add the warning below.
 - Groups after the first = aren't read, and are reported as coming after the end. If a marker that
   would have opened a section is among them, before any next forecast, the summary's last line is
   "More of this forecast may follow its end mark, and is left out." A marker in a remark wouldn't
   have opened one, but a remark stops at an =.
+- A valid period is taken to start between 25 days before the arrival date and 2 days after. Those
+  28 days never hold a day number twice.
 - Every other day number, including the period's end, means a date from 13 days before the period's
   first day to 14 days after it. One that fits no such date is refused and not guessed at.
 - A bulletin with NIL or CNL after its valid period, or NIL in place of it, gives no timeline. It's
@@ -72,6 +69,13 @@ SPEC.md leaves these open. Each has the answer that the library gives today.
   named means none expected.
 - A change replaces a whole element, so one cloud layer replaces them all, and a wind with no gust
   ends the gusts. CAVOK names visibility, weather and cloud.
+- A 'becoming' change prevails from the end of its window. During the window the old conditions
+  prevail, and the new ones are possible.
+- In an hour that a 'from' section splits, as FM071530 does, what held at the top of the hour
+  prevails. The new conditions are possible in that hour, and prevail from the next.
+- A 'from' section ends a running temporary or 'becoming' section that's written before it. One
+  that's written after it runs on, since some countries list all their temporary sections last. So
+  does one that starts with the 'from' section or later.
 - Lasting changes take effect in order of time, however they're written. In a tie, a 'from' section
   beats a 'becoming' one, and otherwise the one that's written later wins.
 - PROB sections are temporary. Temporary sections that overlap are separate possibilities.
