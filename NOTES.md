@@ -3,10 +3,13 @@
 ## Open questions
 Each has the answer that the library gives today.
 
-- **Are PRO 30, PRO 40 and PROB 0 garbled odds?** Yes, as PROB30 or PROB40 with a space in place of
-  one character. Otherwise one slip could still show a 30% storm with no odds.
-- **Does a marker that's after both a remark and an = get the summary's warning?** In RMK ...=
-  FM072000 it does, since the remark has ended. In = RMK FM072000 it doesn't, since it's in one.
+- **Should a header such as `EGLL 0718/0722 CAVOK` start a stretch after an =?** It doesn't, since
+  with no TAF, no time in Z and no wind it isn't known as a next forecast. After a forecast, its
+  groups are reported. After a NIL or another problem, they're just part of that entry's stretch.
+- **When is the text before the first known forecast a heading?** When it has no period, NIL, CNL, =,
+  wind or cloud group. Otherwise it's a stretch of its own, so that it can't hide that forecast.
+- **Whose is an AMD or COR between two forecasts, with no = after it?** The second's, even if it was
+  meant as the last word of a remark.
 
 ## Rules that must always hold
 1. The timeline has every hour of the valid period exactly once, in order, and no other hour.
@@ -16,6 +19,11 @@ Each has the answer that the library gives today.
 5. Temporary conditions never alter the prevailing ones.
 6. A group that wasn't understood is never dropped silently: I'm told exactly where it is.
 7. No bulletin, however garbled, crashes the daemon.
+8. An airport's hour comes whole from the one entry that holds it. Nothing carries over from another
+   forecast or another airport, whether lasting or temporary.
+9. An airport's timeline has each covered hour exactly once, even across a month's end. Reordering
+   the bulletins changes no hour's conditions, except where the later entry wins a tie.
+10. In a feed, a NIL, canceled or refused forecast never hides a sound one after it.
 
 ## Other rules
 - A forecast needs an airport code and a valid period such as 3118/0124. The older forms without day
@@ -23,9 +31,8 @@ Each has the answer that the library gives today.
   it, which is one byte that's lost, changed or added.
 - The office in a heading such as FTUS41 KOKX 311700 isn't taken for the airport. A header with no
   TAF in it is refused if a wind or cloud group comes before it.
-- Only the first airport's forecast is decoded. The groups of the others are reported as unread, so
-  the caller can decode again from the first of those. But if the first is NIL, CNL or refused,
-  there are no positions, and the caller has to cut at the =.
+- `decode` reads only the first airport's forecast. The groups of the others are reported as unread,
+  unless the first is NIL, CNL or refused. `decode_feed` reads them all.
 - The next forecast is known by TAF, or by an airport code and a time that ends in Z. It's also
   known by a code, any labels and time, a period and a wind, unless the code could be weather or a
   marker, as VAPO could. With none of those, its sections are taken for the first airport's, though
@@ -33,7 +40,8 @@ Each has the answer that the library gives today.
 - Groups after the first = aren't read, and are reported as coming after the end. If a marker that
   would have opened a section is among them, before any next forecast, the summary's last line is
   "More of this forecast may follow its end mark, and is left out." A marker in a remark wouldn't
-  have opened one, but a remark stops at an =.
+  have opened one, but a remark stops at an =. So RMK ...= FM072000 gets the warning, and
+  = RMK FM072000 doesn't.
 - A valid period is taken to start between 25 days before the arrival date and 2 days after. Those
   28 days never hold a day number twice.
 - Every other day number, including the period's end, means a date from 13 days before the period's
@@ -52,9 +60,10 @@ Each has the answer that the library gives today.
   - F or FM alone, or a group that begins with FM and has a digit;
   - a group that ends in six digits, with an M or just one or two characters before them.
 - A TEMPO or INTER that comes straight after garbled odds is left out, and reported with them as a
-  bad section. Those are the garbled forms of PROB above, including PRO 30, PRO 40 and PROB 0, where
-  a space has taken a character's place. They're also PROB and any two digits that a stray space has
-  split, as in PROB 30 or P ROB50. After any other unread group, it's kept.
+  bad section. Those are the garbled forms of PROB above. They're also PROB and any two digits that
+  a stray space has split, as in PROB 30 or P ROB50. After any other unread group, it's kept.
+- PRO 30, PRO 40 and PROB 0 are garbled odds, as PROB30 or PROB40 with a space in place of one
+  character.
 - A second wind in one section is taken for a lost marker, and the rest of that section is reported.
   So is a wind that has both a read and an unread group before it.
 - WND, QNH, Q, AFT, TIL, TILL, TL and BY start a note, and the rest of that section is reported.
@@ -84,3 +93,22 @@ Each has the answer that the library gives today.
 - The summary gives each section's period as written, even if a 'from' section cuts it short. Its
   count of unread groups leaves out headings, remarks and whatever comes after the end.
 - Lower case is accepted, and control characters count as spaces.
+
+### Feeds
+- A bad bulletin never fails the call. Time and memory grow about in step with the input.
+- Each bulletin is cut into stretches, one for each forecast, that cover its bytes exactly once. The
+  first includes any heading, and a bulletin with no forecast is one stretch.
+- A next forecast is known as above, and also by a code and NIL straight after an =. Its stretch
+  starts at the labels (TAF, AMD, COR or RTD) before its code, or at its code if there are none.
+- A TAF between a code and its valid period or NIL, as in KBLV TAF 0718/0824, starts no second
+  stretch. That header starts at its code if it's known without the TAF, or follows an =.
+- A heading in the middle of a bulletin stays in the stretch before it.
+- Each stretch gives one entry, in the input's order, with what `decode` gives for that stretch
+  alone. But unread positions count from the start of the bulletin.
+- Each airport that has a forecast or a cancellation is listed once, in order of its code. Its
+  timeline has every hour in any of their valid periods, and skips the hours between them.
+- Of those whose valid period has an hour, the one issued last, at or before the hour's start, holds
+  it. If all were issued later, the one issued first does. Where issue times tie, a corrected one
+  beats one that isn't, then an amended one beats one that isn't, and then the later entry wins.
+- One with no readable issue time counts as issued at the start of its valid period.
+- An hour that a cancellation holds has no conditions. NIL and the other problems hold no hours.
