@@ -146,18 +146,19 @@ fn find_valid_period(words: [[u8]]) -> Size? {
 }
 
 // Whether the code at `at` is the one in a feed's heading, such as FTUS41 KOKX 311700.
-fn is_issuing_office(words: [[u8]], at: Size) -> Bool {
-  product = words.get(at - 1) else return false
+pub fn is_issuing_office(words: [[u8]], at: Size) -> Bool {
   sent = words.get(at + 1) else return false
-  product.size == 6
-    and product[..2] is "FT" | "FC"
-    and is_digits(product[4..])
-    and sent.size == 6
-    and is_digits(sent)
+  follows_product(words, at) and sent.size == 6 and is_digits(sent)
+}
+
+// Whether the group before `at` is the first of a heading, such as FTUS41.
+pub fn follows_product(words: [[u8]], at: Size) -> Bool {
+  product = words.get(at - 1) else return false
+  product.size == 6 and product[..2] is "FT" | "FC" and is_digits(product[4..])
 }
 
 // No heading has one of these, though its number or its office may pass for visibility or weather.
-fn is_wind_or_cloud(word: [u8]) -> Bool {
+pub fn is_wind_or_cloud(word: [u8]) -> Bool {
   Elements.parse(word) is some(named) and (named.wind is not none or named.sky is not none)
 }
 
@@ -182,7 +183,7 @@ fn is_split_time(first: [u8], rest: [u8]) -> Bool {
   is_digits(first) and could_end_time(rest) and first.size + rest.size <= 7
 }
 
-fn could_end_time(word: [u8]) -> Bool { could_be_time(word) or word == "Z" }
+pub fn could_end_time(word: [u8]) -> Bool { could_be_time(word) or word == "Z" }
 
 // Its first byte may be garbled, if it's too long to be an airport code such as K1G4.
 fn could_be_time(word: [u8]) -> Bool {
@@ -197,9 +198,9 @@ fn labels_start(words: [[u8]]) -> Size {
   last_other + 1
 }
 
-fn is_label(word: [u8]) -> Bool { word is "TAF" | "AMD" | "COR" | "RTD" }
+pub fn is_label(word: [u8]) -> Bool { word is "TAF" | "AMD" | "COR" | "RTD" }
 
-fn parse_station(word: [u8]) -> Text? {
+pub fn parse_station(word: [u8]) -> Text? {
   claim (result is not none) == is_station(word)
   claim if result is some(station) { station.bytes == word }
 

@@ -1,0 +1,87 @@
+// Cuts a bulletin into stretches, one for each of its forecasts.
+
+import ./calendar { looks_like_period }
+import ./groups { split }
+import ./header {
+  could_end_time, follows_product, is_issuing_office, is_label, is_wind_or_cloud, parse_station,
+  starts_forecast,
+}
+
+// The bytes from `start` up to `end`.
+pub data Stretch { start: Size, end: Size } where start <= end
+
+pub fn cut(bulletin: [u8]) -> List<Stretch> {
+  spans = split(bulletin)
+  upper = bulletin.upper_ascii()
+  words = spans.map(span => upper[span.start..span.end])
+
+  var stretches = List<Stretch>(), start: Size = 0
+  for at in find_later_forecasts(words) {
+    end = spans[at].start
+    stretches.push(Stretch { start, end })
+    start = end
+  }
+
+  stretches.push(Stretch { start, end: bulletin.size })
+  stretches
+}
+
+// Returns the index of the group that each forecast starts at, apart from the first forecast.
+fn find_later_forecasts(words: [[u8]]) -> List<Size> {
+  var starts = List<Size>(), at: Size = 0, is_in_heading = true
+  while at < words.size {
+    code_at = labels_end(words, at)
+    if has_taf(words[at..code_at]) or is_forecast_code(words, code_at) {
+      if not is_in_heading { starts.push(at) }
+
+      // A heading's office passes for a forecast if its time has a Z.
+      if at < code_at or not follows_product(words, at) { is_in_heading = false }
+      at = times_end(words, code_at)
+    } else {
+      if code_at < words.size and ends_heading(words[code_at]) { is_in_heading = false }
+      at = code_at + 1
+    }
+  }
+
+  starts
+}
+
+// The first forecast may not be known by its start, as in EGLC NIL=. Taken for a heading, it would
+// hide the second.
+fn ends_heading(word: [u8]) -> Bool {
+  word is "=" | "NIL" | "CNL" or looks_like_period(word) or is_wind_or_cloud(word)
+}
+
+// Whether this is the airport code of a forecast, even with no TAF before it.
+fn is_forecast_code(words: [[u8]], at: Size) -> Bool {
+  if not is_code(words, at) or is_issuing_office(words, at) { return false }
+  if starts_forecast(words, at) { return true }
+  words.get(at - 1) is some("=")
+    and (words.get(at + 1) is some("NIL") or has_taf(words[at..times_end(words, at)]))
+}
+
+// Steps over the code at `code_at`, if there is one. If labels and times lead from it to a period
+// or NIL, it steps over those too, since a TAF among them is this forecast's and not the next
+// one's.
+fn times_end(words: [[u8]], code_at: Size) -> Size {
+  if not is_code(words, code_at) { return code_at }
+  for at in code_at + 1..words.size {
+    if looks_like_period(words[at]) or words[at] == "NIL" { return at }
+    if not is_label(words[at]) and not could_end_time(words[at]) { break }
+  }
+
+  code_at + 1
+}
+
+// Returns where the run of labels from `start` ends.
+fn labels_end(words: [[u8]], start: Size) -> Size {
+  var end = start
+  while end < words.size and is_label(words[end]) { end += 1 }
+  end
+}
+
+fn is_code(words: [[u8]], at: Size) -> Bool {
+  at < words.size and parse_station(words[at]) is not none
+}
+
+fn has_taf(words: [[u8]]) -> Bool { words.any(word => word == "TAF") }
