@@ -9,6 +9,7 @@ import ./src/conditions { Conditions, Elements }
 import ./src/groups { Unread, has_no_overlap, is_at, listed_in, split, words_of }
 import ./src/header { Header, Problem, gives_valid_period, has_plain_header, plain_station_at }
 import ./src/sections { Section }
+import ./src/stretches { Stretch, cut }
 import ./src/summary { summarize }
 import ./src/timeline { Hour, has_exact_possibilities, hours, prevailing_at, warns_of_all }
 import ./src/wording
@@ -95,6 +96,57 @@ export fn decode(bulletin: [u8], arrival: Arrival) -> Forecast fails Problem {
   summary = summarize(parsed)
   Bulletin { header, sections, unread, .. } = take parsed
   Forecast { header, sections, hours: hours(header.valid, sections), summary, unread }
+}
+
+// One bulletin of a feed. Its text may hold any bytes.
+pub data DatedBulletin { text: [u8], arrival: Arrival }
+
+pub type Outcome = forecast(Forecast) | problem(Problem)
+
+// The stretch of a bulletin that one forecast is written in.
+pub data Entry {
+  // An index into the bulletins that were passed in.
+  bulletin: Size,
+  // These count bytes of that bulletin.
+  offset: Size,
+  size: Size,
+  // What `decode` gives for the stretch alone, but with unread positions from the bulletin's start.
+  outcome: Outcome,
+}
+
+pub data Feed {
+  // In the input's order. They cover each bulletin's bytes exactly once.
+  entries: List<Entry>,
+}
+
+// Decodes every forecast in these bulletins. The result doesn't point into them.
+export fn decode_feed(bulletins: [DatedBulletin]) -> Feed {
+  Feed { entries: read_entries(bulletins) }
+}
+
+fn read_entries(bulletins: [DatedBulletin]) -> List<Entry> {
+  var entries = List<Entry>()
+  for index, bulletin in bulletins {
+    for stretch in cut(bulletin.text) {
+      entries.push(Entry {
+        bulletin: index,
+        offset: stretch.start,
+        size: stretch.end - stretch.start,
+        outcome: decode_stretch(bulletin, stretch),
+      })
+    }
+  }
+
+  entries
+}
+
+fn decode_stretch(bulletin: DatedBulletin, stretch: Stretch) -> Outcome {
+  require stretch.end <= bulletin.text.size
+
+  text = bulletin.text[stretch.start..stretch.end]
+  var forecast = decode(text, bulletin.arrival) catch problem { return :problem(problem) }
+  for edit group in forecast.unread { group.offset += stretch.start }
+  :forecast(forecast)
 }
 
 // Puts an hour's prevailing or possible conditions into the words that the summary uses.

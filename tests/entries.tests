@@ -1,0 +1,94 @@
+// Checks the entries that a feed's bulletins give.
+
+import ../taf { Arrival, DatedBulletin, Entry, Feed, Forecast, Outcome, decode, decode_feed }
+import ../src/groups { Unread }
+import ./feeds { feed_of, original, today }
+import ./slips { slips_between }
+
+fn places(feed: Feed) -> List<(Int, Int, Int)> {
+  feed.entries.map(entry => (entry.bulletin, entry.offset, entry.size))
+}
+
+fn forecast_in(entry: Entry) -> Forecast {
+  :forecast(forecast) = entry.outcome else panic("the entry has a problem")
+  forecast
+}
+
+const four_airports = "FTUK31 EGGY 071700 TAF EGLC 071700Z NIL= {original} EGSS NIL="
+  + " EGKK 071700Z 0718/0720 20005KT XYZ BKN010="
+
+test "each airport in a bulletin has an entry, even after a NIL" {
+  feed = feed_of([four_airports])
+  expect places(feed) == [(0, 0, 41), (0, 41, 72), (0, 113, 10), (0, 123, 42)]
+  expect feed.entries[0].outcome == :problem(:missing("EGLC"))
+  expect feed.entries[1].outcome == :forecast(decode(original, today))
+  expect forecast_in(feed.entries[1]).unread == []
+  expect feed.entries[2].outcome == :problem(:missing("EGSS"))
+  expect forecast_in(feed.entries[3]).header.station == "EGKK"
+  expect forecast_in(feed.entries[3]).unread == [Unread { offset: 154, size: 3, reason: :unknown }]
+}
+
+expect decode(four_airports, today) fails :missing("EGLC")
+
+test "a refused forecast doesn't hide the next, which keeps its label and its warning" {
+  text = "TAF EGLC 071700Z 0718/O722 20005KT 8000 BKN010"
+    + " TAF AMD EGKK 071700Z 0718/0720 20005KT 8000 BKN010= FM071900 00000KT 0200 FG="
+  feed = feed_of([text])
+  expect places(feed) == [(0, 0, 47), (0, 47, text.size - 47)]
+  expect feed.entries[0].outcome == :problem(:no_valid_period)
+
+  forecast = forecast_in(feed.entries[1])
+  expect forecast.header.station == "EGKK" and forecast.header.is_amended
+  expect forecast.unread.size == 5 and forecast.unread.all(group => group.reason is :after_end)
+  expect forecast.unread[0].offset == 99
+  expect forecast.summary.ends_with("may follow its end mark, and is left out.\n")
+}
+
+expect decode_feed([]).entries == []
+
+test "each bulletin has its own date, and a bad one is only a problem" {
+  feed = decode_feed([
+    DatedBulletin { text: "", arrival: today },
+    DatedBulletin { text: original, arrival: Arrival { year: 2027, month: 2, day: 30 } },
+    DatedBulletin { text: original, arrival: today },
+    DatedBulletin { text: original, arrival: Arrival { ..today, year: 2127 } },
+  ])
+  expect places(feed) == [(0, 0, 0), (1, 0, 71), (2, 0, 71), (3, 0, 71)]
+  expect feed.entries.map(entry => entry.outcome) == [
+    :problem(:no_valid_period),
+    :problem(:bad_arrival_date),
+    :forecast(decode(original, today)),
+    :forecast(decode(original, Arrival { ..today, year: 2127 })),
+  ]
+}
+
+// Spaces in place of what's before the stretch move its unread groups to where they belong.
+fn decoded_alone(text: [u8], entry: Entry) -> Outcome {
+  alone = concat([" ".repeat(entry.offset), text[entry.offset..][..entry.size]])
+  forecast = decode(alone, today) catch problem { return :problem(problem) }
+  :forecast(forecast)
+}
+
+test "no slip in one forecast hides or changes a sound one after it" {
+  first = each(
+    "FTUK31 EGGY 071700 TAF EGLC 071700Z NIL=",
+    "EGLC NIL=",
+    "TAF AMD EGLC 071700Z 0718/0722 CNL=",
+    "EGLC 071700 0718/0922 20005KT 8000 BKN010",
+    "EGLC 0718/0722 CAVOK TEMPO 0719/0722 FG=",
+  )
+  sound = each(original, "EGKK 071700Z 0718/0720 CAVOK=", "COR EGKK 0718/0720 20005KT")
+  expected = decode(sound, today)
+  for slip in slips_between(0, first.size) {
+    text = concat([slip.applied_to(first), " ", sound])
+    entries = decode_feed([DatedBulletin { text, arrival: today }]).entries
+    expect entries.flat_map(entry => copy text[entry.offset..][..entry.size]) == text
+    expect entries.all(entry => entry.outcome == decoded_alone(text, entry))
+
+    // With a stray byte in place of its =, EGLC NIL= is no more than two groups of a heading.
+    is_heading = text.starts_with("EGLC NIL") and text[8] > ' ' and not text[8..10].has('=')
+    heading = [0, 5].map(offset => Unread { offset, size: 4, reason: :heading })
+    expect forecast_in(entries[entries.size - 1])
+      == Forecast { ..expected, unread: if is_heading { heading } else { [] } }
+  }
+}
