@@ -5,9 +5,11 @@ must not panic
 
 import time
 import ./src/bulletin { Bulletin, accounts_for_all }
+import ./src/calendar { UnixTime, seconds_per_hour }
 import ./src/conditions { Conditions, Elements }
 import ./src/groups { Unread, has_no_overlap, is_at, listed_in, split, words_of }
 import ./src/header { Header, Problem, gives_valid_period, has_plain_header, plain_station_at }
+import ./src/holders { Holding, find_holders }
 import ./src/sections { Section }
 import ./src/stretches { Stretch, cut }
 import ./src/summary { summarize }
@@ -114,14 +116,35 @@ pub data Entry {
   outcome: Outcome,
 }
 
+// What an entry says of an hour that it holds.
+pub type Outlook = forecast(Hour) | canceled
+
+pub data HeldHour {
+  start: UnixTime,
+  // The entry that holds it, as an index into the feed's entries.
+  entry: Size,
+  outlook: Outlook,
+}
+
+pub data Airport {
+  station: Text,
+  // Each hour that one of its forecasts or cancellations covers, in order. There may be gaps.
+  hours: List<HeldHour>,
+}
+
 pub data Feed {
   // In the input's order. They cover each bulletin's bytes exactly once.
   entries: List<Entry>,
+  // Each airport that has a forecast or a cancellation, in order of its code.
+  airports: List<Airport>,
 }
 
-// Decodes every forecast in these bulletins. The result doesn't point into them.
+// Decodes every forecast in these bulletins, and says which one holds each hour at each airport.
+// The result doesn't point into them.
 export fn decode_feed(bulletins: [DatedBulletin]) -> Feed {
-  Feed { entries: read_entries(bulletins) }
+  entries = read_entries(bulletins)
+  airports = list_airports(entries)
+  Feed { entries, airports }
 }
 
 fn read_entries(bulletins: [DatedBulletin]) -> List<Entry> {
@@ -147,6 +170,33 @@ fn decode_stretch(bulletin: DatedBulletin, stretch: Stretch) -> Outcome {
   var forecast = decode(text, bulletin.arrival) catch problem { return :problem(problem) }
   for edit group in forecast.unread { group.offset += stretch.start }
   :forecast(forecast)
+}
+
+fn list_airports(entries: [Entry]) -> List<Airport> {
+  find_holders(entries.map(entry => entry.header())).map(schedule => Airport {
+    station: schedule.station,
+    hours: schedule.holdings.map(holding => held_hour(entries, holding)),
+  })
+}
+
+// Only a forecast or a cancellation has a header, so only those hold hours.
+fn Entry.header(self) -> Header? {
+  match @outcome {
+    :forecast(forecast) => forecast.header
+    :problem(:canceled(header)) => header
+    :problem(_) => none
+  }
+}
+
+fn held_hour(entries: [Entry], holding: Holding) -> HeldHour {
+  Holding { start, entry } = holding
+  outlook: Outlook = match entries[entry].outcome {
+    :forecast(forecast) =>
+      :forecast(forecast.hours[(start - forecast.header.valid.start) / seconds_per_hour])
+    :problem(_) => :canceled
+  }
+
+  HeldHour { start, entry, outlook }
 }
 
 // Puts an hour's prevailing or possible conditions into the words that the summary uses.

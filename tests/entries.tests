@@ -9,6 +9,11 @@ fn places(feed: Feed) -> List<(Int, Int, Int)> {
   feed.entries.map(entry => (entry.bulletin, entry.offset, entry.size))
 }
 
+// Each airport's code, and how many hours it has.
+fn airports(feed: Feed) -> List<(Text, Int)> {
+  feed.airports.map(airport => (airport.station, airport.hours.size))
+}
+
 fn forecast_in(entry: Entry) -> Forecast {
   :forecast(forecast) = entry.outcome else panic("the entry has a problem")
   forecast
@@ -26,6 +31,7 @@ test "each airport in a bulletin has an entry, even after a NIL" {
   expect feed.entries[2].outcome == :problem(:missing("EGSS"))
   expect forecast_in(feed.entries[3]).header.station == "EGKK"
   expect forecast_in(feed.entries[3]).unread == [Unread { offset: 154, size: 3, reason: :unknown }]
+  expect airports(feed) == [("EGKK", 2), ("EGLL", 4)]
 }
 
 expect decode(four_airports, today) fails :missing("EGLC")
@@ -42,9 +48,10 @@ test "a refused forecast doesn't hide the next, which keeps its label and its wa
   expect forecast.unread.size == 5 and forecast.unread.all(group => group.reason is :after_end)
   expect forecast.unread[0].offset == 99
   expect forecast.summary.ends_with("may follow its end mark, and is left out.\n")
+  expect airports(feed) == [("EGKK", 2)]
 }
 
-expect decode_feed([]).entries == []
+expect decode_feed([]) == Feed { entries: [], airports: [] }
 
 test "each bulletin has its own date, and a bad one is only a problem" {
   feed = decode_feed([
@@ -60,6 +67,8 @@ test "each bulletin has its own date, and a bad one is only a problem" {
     :forecast(decode(original, today)),
     :forecast(decode(original, Arrival { ..today, year: 2127 })),
   ]
+
+  expect airports(feed) == [("EGLL", 8)]
 }
 
 // Spaces in place of what's before the stretch move its unread groups to where they belong.
