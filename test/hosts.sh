@@ -32,5 +32,26 @@ message=$(echo "KJFK 3100/0112 $weather $sections" | dist/show_taf 2027-01-31 2>
   message="$?: $message"
 [ "$message" = "1: show_taf: out of memory" ] || { echo "a hostile bulletin wasn't stopped: $message"; exit 1; }
 
+# Expects show_feed to give this exit status and output for the arguments after them.
+feed_says() {
+  expected="$1: $2"
+  shift 2
+  status=0
+  message=$(dist/show_feed "$@" 2>&1) || status=$?
+  [ "$status: $message" = "$expected" ] || { echo "expected $expected, but got $status: $message"; exit 1; }
+}
+
+link show_feed
+(cd hosts/c && ../../dist/show_feed 2027-01-07 evening.txt 2027-01-07 amendments.txt) > dist/feed.out
+diff hosts/c/feed.expected dist/feed.out
+feed_says 0 "hosts/c/sample.txt: Problem at byte 0: the arrival date isn't a real date" \
+  2027-02-30 hosts/c/sample.txt
+feed_says 1 "show_feed: can't read lost.txt: No such file or directory" \
+  2027-01-31 hosts/c/sample.txt 2027-01-31 lost.txt
+usage="usage: show_feed YYYY-MM-DD FILE [YYYY-MM-DD FILE]..."
+feed_says 2 "$usage"
+feed_says 2 "$usage" today hosts/c/sample.txt
+feed_says 2 "$usage" 2027-01-31 hosts/c/sample.txt hosts/c/evening.txt
+
 link test_taf
 dist/test_taf
