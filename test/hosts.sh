@@ -55,3 +55,6 @@ feed_says 2 "$usage" 2027-01-31 hosts/c/sample.txt hosts/c/evening.txt
 
 link test_taf
 dist/test_taf
+
+link test_feed
+dist/test_feed
