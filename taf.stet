@@ -3,13 +3,15 @@
 // A panic would take the C daemon down with it.
 must not panic
 
+part taf_rules
+
 import time
 import ./src/bulletin { Bulletin, accounts_for_all }
 import ./src/calendar { UnixTime, seconds_per_hour }
 import ./src/conditions { Conditions, Elements }
 import ./src/groups { Unread, has_no_overlap, is_at, listed_in, split, words_of }
 import ./src/header { Header, Problem, gives_valid_period, has_plain_header, plain_station_at }
-import ./src/holders { Holding, find_holders }
+import ./src/holders { Holding, Schedule, covers, find_holders, holds }
 import ./src/sections { Section }
 import ./src/stretches { Stretch, cut }
 import ./src/summary { summarize }
@@ -55,6 +57,9 @@ export fn decode(bulletin: [u8], arrival: Arrival) -> Forecast fails Problem {
     result.hours.size * 3600 == valid.end - valid.start
       and every index, hour in result.hours { hour.start == valid.start + index * 3600 }
   }
+
+  claim if succeeds { result.header.valid.is_whole_hours() }
+  claim if fails :canceled(withdrawn) { withdrawn.valid.is_whole_hours() }
 
   // No wrong digit stretches a forecast over days.
   claim if succeeds { result.hours.size <= 36 }
@@ -142,15 +147,36 @@ pub data Feed {
 // Decodes every forecast in these bulletins, and says which one holds each hour at each airport.
 // The result doesn't point into them.
 export fn decode_feed(bulletins: [DatedBulletin]) -> Feed {
+  claim terminates
+  claim cover_exactly(result.entries, bulletins)
+  claim every entry in result.entries { is_decoded_alone(entry, bulletins) }
+
+  claim are_listed_once(result.airports)
+  claim miss_no_hour(result.airports, result.entries)
+  claim are_rightly_held(result.airports, result.entries)
+
   entries = read_entries(bulletins)
   airports = list_airports(entries)
   Feed { entries, airports }
 }
 
 fn read_entries(bulletins: [DatedBulletin]) -> List<Entry> {
+  claim cover_exactly(result, bulletins)
+  claim every entry in result { is_hourly(entry.outcome) }
+  claim every entry in result { is_decoded_alone(entry, bulletins) }
+
   var entries = List<Entry>()
   for index, bulletin in bulletins {
-    for stretch in cut(bulletin.text) {
+    invariant cover_up_to(entries, bulletins, index, 0)
+
+    stretches = cut(bulletin.text)
+    for done, stretch in stretches {
+      invariant if done < stretches.size {
+        cover_up_to(entries, bulletins, index, stretches[done].start)
+      } else {
+        cover_up_to(entries, bulletins, index + 1, 0)
+      }
+
       entries.push(Entry {
         bulletin: index,
         offset: stretch.start,
@@ -165,6 +191,8 @@ fn read_entries(bulletins: [DatedBulletin]) -> List<Entry> {
 
 fn decode_stretch(bulletin: DatedBulletin, stretch: Stretch) -> Outcome {
   require stretch.end <= bulletin.text.size
+  claim is_outcome_of(result, bulletin, stretch.start, stretch.end)
+  claim is_hourly(result)
 
   text = bulletin.text[stretch.start..stretch.end]
   var forecast = decode(text, bulletin.arrival) catch problem { return :problem(problem) }
@@ -173,10 +201,26 @@ fn decode_stretch(bulletin: DatedBulletin, stretch: Stretch) -> Outcome {
 }
 
 fn list_airports(entries: [Entry]) -> List<Airport> {
-  find_holders(entries.map(entry => entry.header())).map(schedule => Airport {
-    station: schedule.station,
-    hours: schedule.holdings.map(holding => held_hour(entries, holding)),
-  })
+  proved require every entry in entries { is_hourly(entry.outcome) }
+  claim are_listed_once(result)
+  claim miss_no_hour(result, entries)
+  claim are_rightly_held(result, entries)
+
+  headers = entries.map(entry => entry.header())
+  prove headers == headers_of(entries)
+  find_holders(headers).map(schedule => airport_of(entries, schedule))
+}
+
+fn airport_of(entries: [Entry], schedule: Schedule) -> Airport {
+  proved require every holding in schedule.holdings { has_hour(entries, holding) }
+  claim result.station == schedule.station and result.hours.size == schedule.holdings.size
+  claim every at, holding in schedule.holdings {
+    hour = result.hours[at]
+    hour.start == holding.start and hour.entry == holding.entry and comes_whole(hour, entries)
+  }
+
+  hours = schedule.holdings.map(holding => held_hour(entries, holding))
+  Airport { station: schedule.station, hours }
 }
 
 // Only a forecast or a cancellation has a header, so only those hold hours.
@@ -189,6 +233,10 @@ fn Entry.header(self) -> Header? {
 }
 
 fn held_hour(entries: [Entry], holding: Holding) -> HeldHour {
+  proved require has_hour(entries, holding)
+  claim result.start == holding.start and result.entry == holding.entry
+  claim comes_whole(result, entries)
+
   Holding { start, entry } = holding
   outlook: Outlook = match entries[entry].outcome {
     :forecast(forecast) =>

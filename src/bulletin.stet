@@ -21,6 +21,7 @@ pub data Bulletin {
 
 pub fn Bulletin.read(text: [u8], arrival: Date) -> Bulletin fails Problem {
   claim if succeeds { result.header.valid.is_whole_hours() }
+  claim if fails :canceled(withdrawn) { withdrawn.valid.is_whole_hours() }
   spec written = words_of(text, split(text))
   claim if succeeds { gives_valid_period(written, result.header.valid, arrival) }
   claim if has_plain_header(written, arrival) {

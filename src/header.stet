@@ -54,6 +54,7 @@ pub fn read_header(words: [[u8]], arrival: Date, edit verdicts: Verdicts) -> (He
     fails Problem {
   require words.size <= verdicts.size()
   claim if succeeds { result.0.valid.is_whole_hours() and result.1 <= words.size }
+  claim if fails :canceled(withdrawn) { withdrawn.valid.is_whole_hours() }
   claim if succeeds { gives_valid_period(words, result.0.valid, arrival) }
   claim if has_plain_header(words, arrival) {
     succeeds and result.0.station.bytes == words[plain_station_at(words)]

@@ -11,12 +11,19 @@ import ./header {
 pub data Stretch { start: Size, end: Size } where start <= end
 
 pub fn cut(bulletin: [u8]) -> List<Stretch> {
+  claim result.size > 0 and result[0].start == 0 and result[result.size - 1].end == bulletin.size
+  claim every at in 1..result.size { result[at - 1].end == result[at].start < bulletin.size }
+  claim every stretch in result { stretch.end <= bulletin.size }
+
   spans = split(bulletin)
   upper = bulletin.upper_ascii()
   words = spans.map(span => upper[span.start..span.end])
 
   var stretches = List<Stretch>(), start: Size = 0
-  for at in find_later_forecasts(words) {
+  later = find_later_forecasts(words)
+  for done, at in later {
+    invariant every next in done..later.size { start <= spans[later[next]].start }
+
     end = spans[at].start
     stretches.push(Stretch { start, end })
     start = end
@@ -28,6 +35,11 @@ pub fn cut(bulletin: [u8]) -> List<Stretch> {
 
 // Returns the index of the group that each forecast starts at, apart from the first forecast.
 fn find_later_forecasts(words: [[u8]]) -> List<Size> {
+  claim every start in result { start < words.size }
+  claim every later, start in result {
+    every earlier in 0..later { result[earlier] < start }
+  }
+
   var starts = List<Size>(), at: Size = 0, is_in_heading = true
   while at < words.size {
     code_at = labels_end(words, at)
