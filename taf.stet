@@ -13,7 +13,7 @@ import ./src/groups { Unread, has_no_overlap, is_at, listed_in, split, words_of 
 import ./src/header { Header, Problem, gives_valid_period, has_plain_header, plain_station_at }
 import ./src/holders { Holding, Schedule, covers, find_holders, holds }
 import ./src/sections { Section }
-import ./src/stretches { Stretch, cut }
+import ./src/stretches { Stretch, cut, must_cut_at }
 import ./src/summary { summarize }
 import ./src/timeline { Hour, has_exact_possibilities, hours, prevailing_at, warns_of_all }
 import ./src/wording
@@ -149,6 +149,7 @@ pub data Feed {
 export fn decode_feed(bulletins: [DatedBulletin]) -> Feed {
   claim terminates
   claim cover_exactly(result.entries, bulletins)
+  claim miss_no_forecast(result.entries, bulletins)
   claim every entry in result.entries { is_decoded_alone(entry, bulletins) }
 
   claim are_listed_once(result.airports)
@@ -162,15 +163,19 @@ export fn decode_feed(bulletins: [DatedBulletin]) -> Feed {
 
 fn read_entries(bulletins: [DatedBulletin]) -> List<Entry> {
   claim cover_exactly(result, bulletins)
+  claim miss_no_forecast(result, bulletins)
   claim every entry in result { is_hourly(entry.outcome) }
   claim every entry in result { is_decoded_alone(entry, bulletins) }
 
   var entries = List<Entry>()
   for index, bulletin in bulletins {
     invariant cover_up_to(entries, bulletins, index, 0)
+    invariant miss_no_forecast(entries, bulletins[..index])
 
     stretches = cut(bulletin.text)
     for done, stretch in stretches {
+      invariant miss_no_forecast(entries, bulletins[..index])
+      invariant every at in 0..done { has_entry_at(entries, index, stretches[at].start) }
       invariant if done < stretches.size {
         cover_up_to(entries, bulletins, index, stretches[done].start)
       } else {

@@ -37,6 +37,19 @@ spec fn comes_next(
   }
 }
 
+// Whether each forecast that comes after another starts an entry, whatever that other one gave.
+spec fn miss_no_forecast(entries: [Entry], bulletins: [DatedBulletin]) -> Bool {
+  every index, bulletin in bulletins {
+    every offset in 0..bulletin.text.size {
+      if must_cut_at(bulletin.text, offset) { has_entry_at(entries, index, offset) }
+    }
+  }
+}
+
+spec fn has_entry_at(entries: [Entry], bulletin: Int, offset: Int) -> Bool {
+  any entry in entries { entry.bulletin == bulletin and entry.offset == offset }
+}
+
 spec fn is_decoded_alone(entry: Entry, bulletins: [DatedBulletin]) -> Bool {
   bulletins.get(entry.bulletin) is some(bulletin)
     and is_outcome_of(entry.outcome, bulletin, entry.offset, entry.offset + entry.size)

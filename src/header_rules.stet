@@ -89,7 +89,7 @@ spec fn is_label_or_time(word: [u8]) -> Bool {
 }
 
 // A letter, and then three letters or digits.
-spec fn is_station(word: [u8]) -> Bool {
+pub spec fn is_station(word: [u8]) -> Bool {
   word.size == 4
     and every at, c in word { c is 'A'..='Z' | 'a'..='z' or (at > 0 and c is '0'..='9') }
 }

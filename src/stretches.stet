@@ -1,10 +1,13 @@
 // Cuts a bulletin into stretches, one for each of its forecasts.
 
-import ./calendar { looks_like_period }
-import ./groups { split }
+part stretches_rules
+
+import ./calendar { has_period_shape, looks_like_period }
+import ./conditions { Elements }
+import ./groups { split, words_of }
 import ./header {
-  could_end_time, follows_product, is_issuing_office, is_label, is_wind_or_cloud, parse_station,
-  starts_forecast,
+  could_end_time, follows_product, is_issuing_office, is_label, is_next_forecast, is_station,
+  is_wind_or_cloud, parse_station, starts_forecast,
 }
 
 // The bytes from `start` up to `end`.
@@ -14,15 +17,24 @@ pub fn cut(bulletin: [u8]) -> List<Stretch> {
   claim result.size > 0 and result[0].start == 0 and result[result.size - 1].end == bulletin.size
   claim every at in 1..result.size { result[at - 1].end == result[at].start < bulletin.size }
   claim every stretch in result { stretch.end <= bulletin.size }
+  claim every offset in 0..bulletin.size {
+    if must_cut_at(bulletin, offset) {
+      any stretch in result { stretch.start == offset }
+    }
+  }
 
   spans = split(bulletin)
   upper = bulletin.upper_ascii()
   words = spans.map(span => upper[span.start..span.end])
+  prove words == words_of(bulletin, spans)
 
   var stretches = List<Stretch>(), start: Size = 0
   later = find_later_forecasts(words)
   for done, at in later {
     invariant every next in done..later.size { start <= spans[later[next]].start }
+    invariant stretches.size == done
+    invariant if done > 0 { start == spans[later[done - 1]].start }
+    invariant every past in 1..done { stretches[past].start == spans[later[past - 1]].start }
 
     end = spans[at].start
     stretches.push(Stretch { start, end })
@@ -30,6 +42,7 @@ pub fn cut(bulletin: [u8]) -> List<Stretch> {
   }
 
   stretches.push(Stretch { start, end: bulletin.size })
+  prove every index, at in later { stretches[index + 1].start == spans[at].start }
   stretches
 }
 
@@ -40,8 +53,25 @@ fn find_later_forecasts(words: [[u8]]) -> List<Size> {
     every earlier in 0..later { result[earlier] < start }
   }
 
+  claim every start in 0..words.size {
+    every code_at in start..words.size {
+      if is_later_forecast(words, start, code_at) { result.has(start) }
+    }
+  }
+
   var starts = List<Size>(), at: Size = 0, is_in_heading = true
   while at < words.size {
+    invariant every start in starts { start < at }
+    invariant if is_in_heading and not is_period_or_nil(words, at) {
+      every earlier in 0..min(at, words.size) { not is_sign_of_forecast(words[earlier]) }
+    }
+
+    invariant every start in 0..at {
+      every code in start..words.size {
+        if is_later_forecast(words, start, code) { starts.has(start) }
+      }
+    }
+
     code_at = labels_end(words, at)
     if has_taf(words[at..code_at]) or is_forecast_code(words, code_at) {
       if not is_in_heading { starts.push(at) }
@@ -61,11 +91,16 @@ fn find_later_forecasts(words: [[u8]]) -> List<Size> {
 // The first forecast may not be known by its start, as in EGLC NIL=. Taken for a heading, it would
 // hide the second.
 fn ends_heading(word: [u8]) -> Bool {
+  claim (result or word == "TAF") == is_sign_of_forecast(word)
+
   word is "=" | "NIL" | "CNL" or looks_like_period(word) or is_wind_or_cloud(word)
 }
 
 // Whether this is the airport code of a forecast, even with no TAF before it.
 fn is_forecast_code(words: [[u8]], at: Size) -> Bool {
+  claim if result { at < words.size and is_station(words[at]) }
+  claim if is_known_by_code(words, at) and is_station(words[at]) { result }
+
   if not is_code(words, at) or is_issuing_office(words, at) { return false }
   if starts_forecast(words, at) { return true }
   words.get(at - 1) is some("=")
@@ -76,6 +111,18 @@ fn is_forecast_code(words: [[u8]], at: Size) -> Bool {
 // or NIL, it steps over those too, since a TAF among them is this forecast's and not the next
 // one's.
 fn times_end(words: [[u8]], code_at: Size) -> Size {
+  claim if code_at < words.size and is_station(words[code_at]) {
+    code_at < result <= words.size
+  } else {
+    result == code_at
+  }
+
+  // It steps over no other forecast's code, or the labels before one.
+  claim if result > code_at + 1 {
+    is_period_or_nil(words, result)
+      and every at in code_at + 1..=result { not is_station(words[at]) }
+  }
+
   if not is_code(words, code_at) { return code_at }
   for at in code_at + 1..words.size {
     if looks_like_period(words[at]) or words[at] == "NIL" { return at }
@@ -87,6 +134,11 @@ fn times_end(words: [[u8]], code_at: Size) -> Size {
 
 // Returns where the run of labels from `start` ends.
 fn labels_end(words: [[u8]], start: Size) -> Size {
+  require start <= words.size
+  claim start <= result <= words.size
+  claim every at in start..result { is_label_word(words[at]) }
+  claim result == words.size or not is_label_word(words[result])
+
   var end = start
   while end < words.size and is_label(words[end]) { end += 1 }
   end

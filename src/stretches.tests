@@ -77,3 +77,11 @@ test "a section, a remark or an early end mark starts no stretch" {
   )
   expect_cut([heathrow + rest])
 }
+
+// Generated bytes never meet the condition of the claim on `cut`, so this shows that real ones do.
+test "a bulletin must be cut where a forecast follows a NIL" {
+  text = "EGLC NIL= " + each(heathrow, "EGSS NIL=", "AMD EGKK 071700Z 0718/0720 CAVOK")
+  for offset in 0..text.size {
+    claim must_cut_at(text, offset) == (offset == 10)
+  }
+}

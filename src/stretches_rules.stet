@@ -1,0 +1,43 @@
+// Where a bulletin has to be cut, so that no forecast hides the next.
+
+part of stretches
+
+// Whether a forecast that comes after another starts at this byte.
+pub spec fn must_cut_at(bulletin: [u8], offset: Int) -> Bool {
+  opaque
+  spans = split(bulletin)
+  words = words_of(bulletin, spans)
+  any start, span in spans {
+    span.start == offset
+      and any code_at in start..words.size { is_later_forecast(words, start, code_at) }
+  }
+}
+
+// Whether a forecast is known by these labels and this code, after the signs of an earlier one.
+spec fn is_later_forecast(words: [[u8]], start: Int, code_at: Int) -> Bool {
+  0 < start <= code_at < words.size
+    and not is_label_word(words[start - 1])
+    and every at in start..code_at { is_label_word(words[at]) }
+    and is_station(words[code_at])
+    and (any at in start..code_at { words[at] == "TAF" } or is_known_by_code(words, code_at))
+    and any earlier in 0..start { is_sign_of_forecast(words[earlier]) }
+}
+
+spec fn is_known_by_code(words: [[u8]], at: Int) -> Bool {
+  before = words.get(at - 1) else return false
+  after = words.get(at + 1) else return false
+  could_be_office = before.size == 6 and before[..2] is "FT" | "FC" and after.size == 6
+  (is_next_forecast(words, at) and not could_be_office) or (before == "=" and after == "NIL")
+}
+
+spec fn is_sign_of_forecast(word: [u8]) -> Bool {
+  word is "TAF" | "NIL" | "CNL" | "="
+    or has_period_shape(word)
+    or (Elements.parse(word) is some(named) and (named.wind is not none or named.sky is not none))
+}
+
+spec fn is_period_or_nil(words: [[u8]], at: Int) -> Bool {
+  words.get(at) is some(word) and (word == "NIL" or has_period_shape(word))
+}
+
+spec fn is_label_word(word: [u8]) -> Bool { word is "TAF" | "AMD" | "COR" | "RTD" }
