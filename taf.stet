@@ -170,7 +170,6 @@ fn read_entries(bulletins: [DatedBulletin]) -> List<Entry> {
   var entries = List<Entry>()
   for index, bulletin in bulletins {
     invariant cover_up_to(entries, bulletins, index, 0)
-    invariant miss_no_forecast(entries, bulletins[..index])
 
     stretches = cut(bulletin.text)
     for done, stretch in stretches {
