@@ -6,8 +6,8 @@ Each has the answer that the library gives today.
 - **Should a header such as `EGLL 0718/0722 CAVOK` start a stretch after an =?** It doesn't, since
   with no TAF, no time in Z and no wind it isn't known as a next forecast. After a forecast, its
   groups are reported. After a NIL or another problem, they're just part of that entry's stretch.
-- **When is the text before the first known forecast a heading?** When it has no period, NIL, CNL, =,
-  wind or cloud group. Otherwise it's a stretch of its own, so that it can't hide that forecast.
+- **When is the text before the first known forecast a heading?** When it has no period, NIL, CNL,
+  =, wind or cloud group. Otherwise it's a stretch of its own, so that it can't hide that forecast.
 - **Whose is an AMD or COR between two forecasts, with no = after it?** The second's, even if it was
   meant as the last word of a remark.
 
@@ -102,7 +102,8 @@ Each has the answer that the library gives today.
   starts at the labels (TAF, AMD, COR or RTD) before its code, or at its code if there are none.
 - A TAF between a code and its valid period or NIL, as in KBLV TAF 0718/0824, starts no second
   stretch. That header starts at its code if it's known without the TAF, or follows an =.
-- A heading in the middle of a bulletin stays in the stretch before it.
+- A heading in the middle of a bulletin stays in the stretch before it, and its office starts none.
+  But if its time has a Z, the office is known as a next forecast, as in EGGY 071700Z.
 - Each stretch gives one entry, in the input's order, with what `decode` gives for that stretch
   alone. But unread positions count from the start of the bulletin.
 - Each airport that has a forecast or a cancellation is listed once, in order of its code. Its

@@ -2,6 +2,7 @@
 A library for C programs that decodes a TAF, the coded forecast for an airport. Pass it one bulletin
 and the date that it arrived. It returns each hour's prevailing and possible conditions, a summary
 in plain English, and the position of every group that it didn't understand.
+It can also [follow a feed](#follow-a-feed) of bulletins, with many airports and their amendments.
 
 ## Try it
 ```sh
@@ -62,12 +63,81 @@ Four digits after an unknown word are unread too, since QFE 0998 is a pressure. 
 is sometimes lost that way, as in XYZ 4000, though it's always reported.
 [NOTES.md](NOTES.md) has the choices that it makes where a bulletin is unclear.
 
+## Follow a feed
+`taf_decode` reads only a bulletin's first forecast. `taf_decode_feed` takes a list of bulletins,
+each with its arrival date, and reads them all. It keeps no state, so pass the earlier bulletins
+again with each new one. A bad bulletin never fails it. It returns:
+- **Entries,** one for each forecast, in the input's order. Each has its bulletin's index, its offset
+  and size, and the forecast or problem that `taf_decode` gives for just those bytes. Unread
+  positions count from the start of the bulletin.
+- **Airports,** in order of their codes. Each has every hour that one of its forecasts or
+  cancellations covers, and skips those between. An hour names the entry that holds it, and has that
+  forecast's prevailing and possible conditions, or is canceled and has none.
+
+Of the forecasts and cancellations that cover an hour:
+1. The one issued last, at or before the hour's start, holds it. So an amendment doesn't rewrite an
+   hour that has begun.
+2. If all were issued later than that, the one issued first holds it.
+3. Where issue times tie, a corrected one beats one that isn't, then an amended one beats one that
+   isn't, and then the later entry wins.
+
+It has these limits:
+- One with no readable issue time counts as issued at the start of its valid period. So it may hold
+  hours that had begun before it really came out.
+- NIL and the other problems hold no hours, so a refused amendment leaves the older forecast
+  standing. Look at the entries' problems.
+- A later forecast is found only if it starts in one of the ways that NOTES.md lists. One with no
+  TAF, no time in Z and no wind, such as `EGLL 0718/0722 CAVOK`, stays in the entry before it.
+
+[show_feed.c](hosts/c/show_feed.c) is a caller. Build the library as above, and give it a date before
+each file:
+```sh
+cc -O2 -iquote out hosts/c/show_feed.c out/taf_rt.c out/taf_try.c out/libtaf.a -pthread -o out/show_feed
+cd hosts/c
+../../out/show_feed 2027-01-07 evening.txt 2027-01-07 amendments.txt
+```
+Those two bulletins are:
+```text
+FTUK31 EGGY 071700
+TAF EGLC 071700Z NIL=
+TAF EGLL 071700Z 0718/0721 24010KT 9999 TEMPO 0719/0721 4000 RA=
+TAF EGKK 071700Z 0719/0721 20005KT XYZ BKN010=
+```
+```text
+TAF AMD EGLL 071930Z 0718/0721 18015KT BKN008=
+TAF AMD EGKK 071930Z 0719/0721 CNL=
+```
+It prints each airport's hours, and then the problems and the unread groups:
+```text
+EGKK
+2027-01-07 19:00 held by evening.txt at byte 106, issued 2027-01-07 17:00
+  prevailing  wind from the south at 5 knots; broken clouds at 1,000 feet
+2027-01-07 20:00 canceled by amendments.txt at byte 47, amended, issued 2027-01-07 19:30
+
+EGLL
+2027-01-07 18:00 held by evening.txt at byte 41, issued 2027-01-07 17:00
+  prevailing  wind from the southwest at 10 knots; visibility over 10 km
+2027-01-07 19:00 held by evening.txt at byte 41, issued 2027-01-07 17:00
+  prevailing  wind from the southwest at 10 knots; visibility over 10 km
+    at times  wind from the southwest at 10 knots; visibility 4 km; rain
+2027-01-07 20:00 held by amendments.txt at byte 0, amended, issued 2027-01-07 19:30
+  prevailing  wind from the south at 15 knots; broken clouds at 800 feet
+
+evening.txt: Problem at byte 0: no forecast was issued for EGLC
+amendments.txt: Problem at byte 47: the forecast for EGKK is canceled
+evening.txt: Unread at byte 141 (unknown): XYZ
+```
+Time and memory grow about in step with the input. 20,000 four-hour forecasts take about 0.1 seconds
+and 70 to 100 MB, and a million take 5 to 10 seconds and 3.5 to 5 GB. A 30-hour forecast takes about
+20 KB. An airport has its own copy of each hour, so a hostile 64 KB bulletin can ask for twice what
+it does from `taf_decode`. A daemon should set the heap's `limit` to suit its feed.
+
 ## What's proved
-These hold for any bytes and any arrival date. The claims are on `decode` in taf.stet, and their
-terms are in the files named src/*_rules.stet and in src/groups.stet.
+These hold for any bytes and any arrival date. The claims are on `decode` and `decode_feed` in
+taf.stet, and their terms are in the files named *_rules.stet and in src/groups.stet.
 
 **The call**
-- Decoding ends, and never panics. It can still run out of memory.
+- Decoding a bulletin or a feed ends, and never panics. It can still run out of memory.
 - A bulletin that begins like `TAF KJFK 311730Z 3118/0124`, with or without AMD or COR after the
   TAF, gives a forecast for that airport, however garbled the rest is. Its code has to be four
   letters, and its period has to fit a real arrival date and last at most 36 hours, with no NIL or
@@ -116,6 +186,21 @@ terms are in the files named src/*_rules.stet and in src/groups.stet.
 - Each has the elements that its section names, and the prevailing values of the rest. One that is,
   or is written under, a 'from' section in mid-hour takes the rest from that section instead.
 
+**A feed**
+- The entries go through the bulletins in order, and cover each one's bytes exactly once. Each has
+  what `decode` gives for its bytes alone, with unread positions from the bulletin's start.
+- Once a bulletin has had a TAF, period, NIL, CNL, =, wind or cloud group, each later forecast starts
+  an entry at its labels, or at its code if it has none. That's a code with TAF among the labels
+  before it, a code and NIL after an =, or a code that's otherwise known as a next forecast and
+  couldn't be a heading's office.
+- The airports are just those with a forecast or a cancellation, once each and in order. Each has
+  just the hours of their valid periods, once each and in order.
+- Each hour names the entry that the three rules above give it to, which is one of that airport's.
+  It's that forecast's own hour, whole, or is canceled if the entry is a cancellation.
+- An hour's holder wasn't issued after the hour began, unless all that cover it were.
+- However the entries are ordered, an hour's holder has the same issue time, and is amended and
+  corrected alike. So their order only settles ties.
+
 ## What's only tested
 - What a single wind, visibility, weather or cloud group means, and whether it can be read. The
   proofs take those readers' word for it. Tests try every weather code, speed and distance.
@@ -127,10 +212,15 @@ terms are in the files named src/*_rules.stet and in src/groups.stet.
   position, in Stet and from C, and check what then prevails and what's reported. They also try
   a slip in both a marker's keyword and its time, in RMK, and in a header's times.
 - That no real group is taken for a marker, a note or a remark.
+- That a feed's bulletins are cut nowhere else, so that a heading stays with the first forecast and
+  no forecast is cut in two; and where a header such as KBLV TAF 0718/0824 CNL starts. Tests also try
+  slips all through a NIL, canceled or refused forecast, and check the sound one after it.
+- A feed's time and memory, from C, with 20,000 forecasts spread over bulletins, airports and years.
 - The summary, the wording and the C callers. The warning of a section after an early = is tested on
   generated bulletins.
 
 The timeline is also compared with a separate model, on generated bulletins at the ends of months.
+So are a feed's airports, and those feeds are tried with their bulletins reordered.
 The sample bulletins were written by hand, and not taken from a live feed.
 
 Some damage can't be seen. A slip that turns one real group into another is read as written. If a

@@ -58,6 +58,7 @@ export fn decode(bulletin: [u8], arrival: Arrival) -> Forecast fails Problem {
       and every index, hour in result.hours { hour.start == valid.start + index * 3600 }
   }
 
+  // A feed lines up the hours of different forecasts and cancellations.
   claim if succeeds { result.header.valid.is_whole_hours() }
   claim if fails :canceled(withdrawn) { withdrawn.valid.is_whole_hours() }
 
@@ -148,10 +149,13 @@ pub data Feed {
 // The result doesn't point into them.
 export fn decode_feed(bulletins: [DatedBulletin]) -> Feed {
   claim terminates
+
+  // Each byte is in one entry, and no forecast hides the next or changes what it gives.
   claim cover_exactly(result.entries, bulletins)
   claim miss_no_forecast(result.entries, bulletins)
   claim every entry in result.entries { is_decoded_alone(entry, bulletins) }
 
+  // Each covered hour is listed exactly once, and comes whole from the entry that holds it.
   claim are_listed_once(result.airports)
   claim miss_no_hour(result.airports, result.entries)
   claim are_rightly_held(result.airports, result.entries)

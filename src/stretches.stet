@@ -108,8 +108,7 @@ fn is_forecast_code(words: [[u8]], at: Size) -> Bool {
 }
 
 // Steps over the code at `code_at`, if there is one. If labels and times lead from it to a period
-// or NIL, it steps over those too, since a TAF among them is this forecast's and not the next
-// one's.
+// or NIL, it steps over those too, since a TAF among them doesn't start another forecast.
 fn times_end(words: [[u8]], code_at: Size) -> Size {
   claim if code_at < words.size and is_station(words[code_at]) {
     code_at < result <= words.size
