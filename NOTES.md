@@ -3,13 +3,12 @@
 ## Open questions
 Each has the answer that the library gives today.
 
-- **Should a header such as `EGLL 0718/0722 CAVOK` start a stretch after an =?** It doesn't, since
-  with no TAF, no time in Z and no wind it isn't known as a next forecast. After a forecast, its
-  groups are reported. After a NIL or another problem, they're just part of that entry's stretch.
-- **When is the text before the first known forecast a heading?** When it has no period, NIL, CNL,
-  =, wind or cloud group. Otherwise it's a stretch of its own, so that it can't hide that forecast.
-- **Whose is an AMD or COR between two forecasts, with no = after it?** The second's, even if it was
-  meant as the last word of a remark.
+- **Where should a temperature go if its hour is outside the valid period?** That includes the
+  period's very end, as with TX12/0824Z in 0718/0824. Rule 1 allows no such hour, and it can't be
+  moved to another. So it's on no hour, has no line in the summary, and is reported as unknown.
+- **Should an airport's hour show a temperature from a forecast that doesn't hold it?** It doesn't,
+  by rule 8, even if the amendment that holds it gives none. To score every temperature that was
+  issued, use the hours of each entry's own forecast.
 
 ## Rules that must always hold
 1. The timeline has every hour of the valid period exactly once, in order, and no other hour.
@@ -24,6 +23,8 @@ Each has the answer that the library gives today.
 9. An airport's timeline has each covered hour exactly once, even across a month's end. Reordering
    the bulletins changes no hour's conditions, except where the later entry wins a tie.
 10. In a feed, a NIL, canceled or refused forecast never hides a sound one after it.
+11. A temperature keeps the sign, value and hour that were written.
+12. Reading temperatures changes no hour's wind, visibility, weather or cloud.
 
 ## Other rules
 - A forecast needs an airport code and a valid period such as 3118/0124. The older forms without day
@@ -65,7 +66,8 @@ Each has the answer that the library gives today.
 - PRO 30, PRO 40 and PROB 0 are garbled odds, as PROB30 or PROB40 with a space in place of one
   character.
 - A second wind in one section is taken for a lost marker, and the rest of that section is reported.
-  So is a wind that has both a read and an unread group before it.
+  So is a wind that has both a read and an unread group before it. By rule 12, a temperature counts
+  as an unread group here, so the wind in 9999 TX12/0814Z 24010KT is reported.
 - WND, QNH, Q, AFT, TIL, TILL, TL and BY start a note, and the rest of that section is reported.
 - Four digits straight after an unknown group that's made only of letters, as in QFE 0998, are
   reported as unknown too. The rest of that section is read as usual.
@@ -94,12 +96,30 @@ Each has the answer that the library gives today.
   count of unread groups leaves out headings, remarks and whatever comes after the end.
 - Lower case is accepted, and control characters count as spaces.
 
+### Temperatures
+- A high is TX and a low is TN, then an M if it's below zero, two digits of degrees Celsius, a slash,
+  a day, an hour and Z. M00 is 0. The day is dated as a section's is, and hour 24 ends it.
+- A temperature belongs to the whole forecast, whichever section it's written in. It goes on the
+  hour that it names, and no other.
+- Of two highs, or two lows, for one hour, the first holds and the second is reported as
+  conflicting, even if they agree. A high and a low aren't compared.
+- One that's garbled is reported as unknown. One in a heading, a section that's left out, a note or
+  a remark, or after a lost marker or the end, is reported with the groups around it.
+- The summary gives each a line, in the bulletin's order, after the sections and before any warning.
+
 ### Feeds
 - A bad bulletin never fails the call. Time and memory grow about in step with the input.
 - Each bulletin is cut into stretches, one for each forecast, that cover its bytes exactly once. The
   first includes any heading, and a bulletin with no forecast is one stretch.
+- The text before the first known forecast is a heading if it has no period, NIL, CNL, =, wind or
+  cloud group. Otherwise it's a stretch of its own, so that it can't hide that forecast.
 - A next forecast is known as above, and also by a code and NIL straight after an =. Its stretch
   starts at the labels (TAF, AMD, COR or RTD) before its code, or at its code if there are none.
+- A header with no TAF, no time in Z and no wind, such as EGLL 0718/0722 CAVOK, starts no stretch,
+  even after an =. After a forecast, its groups are reported. After a NIL or another problem,
+  they're just part of that entry's stretch.
+- An AMD or COR between two forecasts, with no = after it, is the second's, even if it was meant as
+  the last word of a remark.
 - A TAF between a code and its valid period or NIL, as in KBLV TAF 0718/0824, starts no second
   stretch. That header starts at its code if it's known without the TAF, or follows an =.
 - A heading in the middle of a bulletin stays in the stretch before it, and its office starts none.
