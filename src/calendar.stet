@@ -96,6 +96,11 @@ pub fn Window.read_time(self, text: [u8]) -> UnixTime? {
   if text.size == 6 { @resolve(try Stamp.parse(text)) } else { none }
 }
 
+// Reads a day and an hour, such as 0718.
+pub fn Window.read_hour(self, text: [u8]) -> UnixTime? {
+  if text.size == 4 { @resolve(try Stamp.parse(text)) } else { none }
+}
+
 // Reads a period such as 3118/0124, which is none unless it ends after it starts.
 pub fn Window.read_period(self, text: [u8]) -> Period? {
   claim if result is some(period) { period.is_whole_hours() }
