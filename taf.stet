@@ -102,8 +102,8 @@ export fn decode(bulletin: [u8], arrival: Arrival) -> Forecast fails Problem {
   date = time.Date.of(arrival.year, arrival.month, arrival.day) else fail :bad_arrival_date
   parsed = Bulletin.read(bulletin, date)
   summary = summarize(parsed)
-  Bulletin { header, sections, unread, .. } = take parsed
-  Forecast { header, sections, hours: hours(header.valid, sections), summary, unread }
+  Bulletin { header, sections, temperatures, unread, .. } = take parsed
+  Forecast { header, sections, hours: hours(header.valid, sections, temperatures), summary, unread }
 }
 
 // One bulletin of a feed. Its text may hold any bytes.

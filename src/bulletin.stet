@@ -1,4 +1,4 @@
-// Reads a whole bulletin into its header, its sections and the groups that are left over.
+// Reads a whole bulletin into its header, sections and temperatures, and the groups left over.
 
 part bulletin_rules
 
@@ -10,10 +10,13 @@ import ./header {
   plain_station_at, read_header, starts_forecast,
 }
 import ./sections { Section, are_sections_of, is_slip_of, read_sections, resembles }
+import ./temperature { Temperature, read_temperatures }
 
 pub data Bulletin {
   header: Header,
   sections: List<Section>,
+  // In the bulletin's order.
+  temperatures: List<Temperature>,
   unread: List<Unread>,
   // An = came early, and another section of this forecast seems to follow it.
   is_cut_short: Bool,
@@ -51,13 +54,14 @@ pub fn Bulletin.read(text: [u8], arrival: Date) -> Bulletin fails Problem {
   (header, body_start) = read_header(words, arrival, edit verdicts)
   body_end = find_body_end(words, body_start)
   sections = read_sections(words[..body_end], body_start, header.valid, edit verdicts)
+  temperatures = read_temperatures(words[..body_end], body_start, header.valid, edit verdicts)
   read_tail(words, body_end, edit verdicts)
   spec reported = verdicts.reported()
   prove is_header_of(header, words, body_start, reported)
   prove are_sections_of(sections, words[..body_end], body_start, header.valid, reported[..body_end])
   prove accounts_for_all(words, header, sections, reported)
   is_cut_short = has_section_after_end(words, body_end, header.valid)
-  Bulletin { header, sections, unread: verdicts.unread(spans), is_cut_short }
+  Bulletin { header, sections, temperatures, unread: verdicts.unread(spans), is_cut_short }
 }
 
 fn find_body_end(words: [[u8]], start: Size) -> Size {

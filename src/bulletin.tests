@@ -49,7 +49,7 @@ test "nor is one whose header has no TAF and no Z" {
 }
 
 test "positions count bytes, whether or not they're text" {
-  text = concat([plain, " é ", [0xff, 0xfe], " TX15/0814Z"])
+  text = concat([plain, " é ", [0xff, 0xfe], " QNH2992INS"])
   expect Bulletin.read(text, arrival).unread == [
     Unread { offset: 67, size: 2, reason: :unknown },
     Unread { offset: 70, size: 2, reason: :unknown },

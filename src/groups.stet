@@ -2,9 +2,11 @@
 
 // Why a group has no part in the forecast.
 pub type Reason =
-  // It isn't a wind, visibility, weather or cloud group, or it's garbled.
+  // It isn't a wind, visibility, weather or cloud group, or a temperature for one of the forecast's
+  // hours, or it's garbled.
   | unknown
-  // It contradicts an earlier group of its section, or is a ninth weather group or cloud layer.
+  // It contradicts an earlier group of its section, is a ninth weather group or cloud layer, or is
+  // a second high or low for one hour.
   | conflicting
   // It's in a section whose marker or time is garbled, or that's outside the valid period.
   | bad_section
@@ -97,6 +99,12 @@ pub type Verdicts { reasons: List<Reason?> }
 pub fn Verdicts.new(count: Size) -> Verdicts { Verdicts { reasons: List.filled(count, :unknown) } }
 
 pub fn Verdicts.size(self) -> Size { @reasons.size }
+
+pub fn Verdicts.is_unknown(self, at: Size) -> Bool {
+  require at < @size()
+
+  @reasons[at] is some(:unknown)
+}
 
 // Says of each group whether it's to be reported.
 pub spec fn Verdicts.reported(self) -> [Bool] { @reasons.map(reason => reason is not none) }

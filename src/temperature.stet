@@ -1,6 +1,7 @@
 // Reads a forecast's highs and lows, such as TX12/0814Z and TNM01/0806Z.
 
 import ./calendar { Period, UnixTime, Window }
+import ./groups { Verdicts }
 
 pub type Extreme = high | low
 
@@ -19,4 +20,38 @@ pub fn Temperature.parse(group: [u8], valid: Period) -> Temperature? {
     celsius: if is_below_zero { -degrees } else { degrees },
     at: try Window.around(valid.start).read_hour(rest[3..7]),
   }
+}
+
+// Picks the temperatures out of the groups that the sections passed over as unknown. Coming second,
+// it can't change how a section is read, and never sees a note or a section that was left out.
+pub fn read_temperatures(
+  words: [[u8]],
+  start: Size,
+  valid: Period,
+  edit verdicts: Verdicts,
+) -> List<Temperature> {
+  require start <= words.size <= verdicts.size()
+
+  var temperatures = List<Temperature>()
+  for at in start..words.size {
+    if not verdicts.is_unknown(at) { continue }
+    found = Temperature.parse(words[at], valid) else continue
+
+    // The timeline has no hour to put this one on, so it stays reported.
+    if not valid.start <= found.at < valid.end { continue }
+
+    if celsius_at(temperatures, found.extreme, found.at) is none {
+      temperatures.push(found)
+      verdicts.accept(at, at + 1)
+    } else {
+      verdicts.reject(at, at + 1, :conflicting)
+    }
+  }
+
+  temperatures
+}
+
+// Returns the high or the low for the hour that starts at this time.
+pub fn celsius_at(temperatures: [Temperature], extreme: Extreme, at: UnixTime) -> i8? {
+  temperatures.first_where(found => found.extreme == extreme and found.at == at)?.celsius
 }

@@ -1,10 +1,11 @@
-// Works out each hour's conditions from a forecast's sections.
+// Works out each hour's conditions from a forecast's sections, and adds its temperatures.
 
 part timeline_rules
 
 import ./calendar { Period, UnixTime, seconds_per_hour }
 import ./conditions { Conditions }
 import ./sections { Kind, Section }
+import ./temperature { Temperature, celsius_at }
 
 // Conditions that may take the place of the prevailing ones for some of an hour.
 pub data Possible {
@@ -22,9 +23,12 @@ pub data Hour {
   prevailing: Conditions,
   // In the bulletin's order.
   possible: List<Possible>,
+  // In degrees Celsius, if the forecast gives a high or a low for this very hour.
+  high: i8?,
+  low: i8?,
 }
 
-pub fn hours(valid: Period, sections: [Section]) -> List<Hour> {
+pub fn hours(valid: Period, sections: [Section], temperatures: [Temperature]) -> List<Hour> {
   require valid.is_whole_hours()
   claim result.size * 3600 == valid.end - valid.start
   claim every index, hour in result { hour.start == valid.start + index * 3600 }
@@ -33,12 +37,21 @@ pub fn hours(valid: Period, sections: [Section]) -> List<Hour> {
   claim every hour in result { has_exact_possibilities(sections, hour) }
 
   count = (valid.end - valid.start) / seconds_per_hour
-  List.filled_by(count, index => hour_at(sections, valid.start + index * seconds_per_hour))
+  List.filled_by(
+    count,
+    index => hour_at(sections, temperatures, valid.start + index * seconds_per_hour),
+  )
 }
 
-fn hour_at(sections: [Section], start: UnixTime) -> Hour {
+fn hour_at(sections: [Section], temperatures: [Temperature], start: UnixTime) -> Hour {
   prevailing = prevailing_at(sections, start)
-  Hour { start, prevailing, possible: possible_in_hour(sections, start, prevailing) }
+  Hour {
+    start,
+    prevailing,
+    possible: possible_in_hour(sections, start, prevailing),
+    high: celsius_at(temperatures, :high, start),
+    low: celsius_at(temperatures, :low, start),
+  }
 }
 
 fn possible_in_hour(

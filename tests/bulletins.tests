@@ -57,7 +57,8 @@ test "an American bulletin" {
 
 test "a Russian bulletin" {
   forecast = decode(russian, arrival)
-  expect unread(russian) == "TX14/0112Z TN03/0102Z"
+  expect unread(russian) == ""
+  expect forecast.hours[18].high == 14 and forecast.hours[8].low == 3
   expect hour(forecast, 7) == [
     "variable wind at 2 knots; visibility 2,100 m; mist; broken clouds at 1,600 feet",
     "variable wind at 2 knots; visibility 300 m; freezing fog; sky obscured above 100 feet",
@@ -100,6 +101,7 @@ test "every group either is reported or makes a difference" {
 
   without = decode(before + words[at + 1..].join(" "), arrival) catch _ { return }
   expect (without.header, without.sections) != (whole.header, whole.sections)
+    or without.hours.map(own => (own.high, own.low)) != whole.hours.map(own => (own.high, own.low))
 }
 
 test "a note with a pressure or a time in it is reported, and changes no section" {

@@ -16,4 +16,4 @@ Feb 01 00:00  wind from the southwest at 10 knots; visibility over 10 km; scatte
 Feb 01 01:00  variable wind at 2 knots; visibility over 10 km; scattered clouds at 3,000 feet
 Feb 01 02:00  calm; visibility 400 m; fog; sky obscured above 100 feet
 
-Unread at byte 134 (unknown): TNM01/0102Z
+Unread at byte 134 (unknown): WS020/27040KT
