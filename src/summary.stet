@@ -6,14 +6,18 @@ import ./calendar { Period, UnixTime }
 import ./groups { Unread }
 import ./header { Header }
 import ./sections { Section }
+import ./temperature { Temperature }
 import ./wording { describe }
 
-// Returns a line for the header, one for each section, and warnings of what went unread.
+// Returns a line for the header, one for each section and each temperature, and warnings of what
+// went unread.
 pub fn summarize(bulletin: Bulletin) -> Text {
   var summary = "{title(bulletin.header)}.\n"
   for section in bulletin.sections {
     summary.add("{lead_in(section)}: {describe(section.elements)}.\n")
   }
+
+  for temperature in bulletin.temperatures { summary.add("{describe_temperature(temperature)}.\n") }
 
   missed = bulletin.unread.count(is_in_forecast)
   if missed > 0 {
@@ -48,6 +52,11 @@ fn lead_in(section: Section) -> Text {
     :temporary => "{odds} at times {period}"
     :chance => "{odds} {period}"
   }
+}
+
+fn describe_temperature(temperature: Temperature) -> Text {
+  name = if temperature.extreme is :high { "High" } else { "Low" }
+  "{name} of {temperature.celsius} C at {describe_time(temperature.at)}"
 }
 
 fn describe_period(period: Period) -> Text {

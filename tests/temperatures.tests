@@ -25,12 +25,20 @@ fn unread(forecast: Forecast) -> Text {
   forecast.unread.map(group => "{group.offset}:{group.reason.name}").join(" ")
 }
 
+// The lines of the summary that come after those of the header and the sections.
+fn last_lines(forecast: Forecast) -> List<Text> {
+  forecast.summary.lines()[1 + forecast.sections.size..].map(line => "{line}")
+}
+
 const paris = "TAF LFPG 071700Z 0718/0824 24010KT 9999 BKN030 TX12/0814Z TNM01/0806Z="
 
 test "a high and a low go on the hours that they name" {
   forecast = decode(each(paris, paris.lower_ascii()), today)
   expect temperatures(forecast.hours) == ["2027-01-08T06 low -1", "2027-01-08T14 high 12"]
   expect unread(forecast) == ""
+  expect forecast.summary.lines().size == 4
+  expect last_lines(forecast)
+    == ["High of 12 C at 14:00 on 8 January.", "Low of -1 C at 06:00 on 8 January."]
 }
 
 test "they belong to the whole forecast, and not to the section that they're written in" {
@@ -55,6 +63,8 @@ test "they cross the end of a year, and outlast a from section" {
   forecast = decode(moscow, new_years_eve)
   expect temperatures(forecast.hours) == ["2027-01-01T00 high 0", "2027-01-01T05 low -12"]
   expect describe(forecast.hours[11].prevailing).contains("snow")
+  expect last_lines(forecast)
+    == ["High of 0 C at 00:00 on 1 January.", "Low of -12 C at 05:00 on 1 January."]
 }
 
 const muddled = "TX10/0719Z TX11/0719Z TN09/0719Z TN1/0720Z TX10/0725Z"
@@ -62,6 +72,18 @@ const muddled = "TX10/0719Z TX11/0719Z TN09/0719Z TN1/0720Z TX10/0725Z"
 test "a second high for an hour is reported, and so is a garbled temperature" {
   expect temperatures(evening(muddled).hours) == ["2027-01-07T19 high 10", "2027-01-07T19 low 9"]
   expect unread(evening(muddled)) == "52:conflicting 74:unknown 84:unknown"
+  expect last_lines(evening(muddled)) == [
+    "High of 10 C at 19:00 on 7 January.",
+    "Low of 9 C at 19:00 on 7 January.",
+    "This leaves out 3 groups that couldn't be read.",
+  ]
+}
+
+test "the summary gives them before the warning of an early end mark" {
+  expect last_lines(evening("TN05/0721Z= FM072000 FG TX10/0720Z")) == [
+    "Low of 5 C at 21:00 on 7 January.",
+    "More of this forecast may follow its end mark, and is left out.",
+  ]
 }
 
 test "a second one conflicts from another section, however its hour is written, even if it agrees" {
@@ -98,6 +120,7 @@ test "one that's outside the valid period, even just at its end, is reported and
   group = "TX10/{each("0717", "0722", "0819", "2319")}Z"
   expect evening("{group} {group}").hours == evening("").hours
   expect unread(evening("{group} {group}")) == "41:unknown 52:unknown"
+  expect last_lines(evening(group)) == ["This leaves out 1 group that couldn't be read."]
 }
 
 test "a wind after a temperature shows a lost marker just when it would after an unknown group" {

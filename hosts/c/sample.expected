@@ -3,6 +3,7 @@ From 21:00 on 31 January: wind from the southwest at 10 knots; visibility over 1
 At times between 21:00 and 23:00 on 31 January: visibility 4 km; showers of rain.
 Changing between 23:00 on 31 January and 01:00 on 1 February to: variable wind at 2 knots.
 From 02:00 on 1 February: calm; visibility 400 m; fog; sky obscured above 100 feet.
+Low of -1 C at 02:00 on 1 February.
 This leaves out 1 group that couldn't be read.
 
 Jan 31 21:00  wind from the southwest at 10 knots; visibility over 10 km; scattered clouds at 3,000 feet
