@@ -16,5 +16,6 @@ Feb 01 00:00  wind from the southwest at 10 knots; visibility over 10 km; scatte
     becoming  variable wind at 2 knots; visibility over 10 km; scattered clouds at 3,000 feet
 Feb 01 01:00  variable wind at 2 knots; visibility over 10 km; scattered clouds at 3,000 feet
 Feb 01 02:00  calm; visibility 400 m; fog; sky obscured above 100 feet
+         low  -1 C
 
 Unread at byte 134 (unknown): WS020/27040KT

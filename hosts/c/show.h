@@ -39,7 +39,7 @@ static void print_conditions(const char *label, const taf_Conditions *conditions
   taf_drop_Text(&words);
 }
 
-// Prints what prevails, after this heading, and then a line for each possibility.
+// Prints what prevails, after this heading, and then a line for each possibility and temperature.
 static void print_hour_as(const char *heading, const taf_Hour *hour) {
   print_conditions(heading, &hour->prevailing);
 
@@ -51,6 +51,9 @@ static void print_hour_as(const char *heading, const taf_Hour *hour) {
     else snprintf(label, sizeof label, "%s", kind);
     print_conditions(label, &possible->conditions);
   }
+
+  if (hour->high.is_some) printf("%12s  %d C\n", "high", hour->high.value);
+  if (hour->low.is_some) printf("%12s  %d C\n", "low", hour->low.value);
 }
 
 static void print_unread(const taf_Unread *group, const uint8_t *bulletin) {
