@@ -48,6 +48,7 @@ fn Issue.written(self) -> Text {
   knots = (@knots % 100).zero_pad(2)
   text.add(match @body {
     :sound => "{period} 270{knots}KT TEMPO 3123/0101 {knots}00 BECMG 0100/0102 BKN0{knots}"
+      + " TX{knots}/{stamp(@start)}Z TNM{knots}/0101Z"
     :canceled => "{period} CNL"
     :missing => "NIL"
     :refused => "{period}? 270{knots}KT"

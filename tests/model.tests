@@ -2,6 +2,7 @@
 
 import ../taf { Arrival, decode }
 import ../src/conditions { Conditions }
+import ../src/groups { Reason }
 
 // A forecast starts near the end of a month, at some hour of one of its last three days.
 data Setting {
@@ -32,6 +33,10 @@ type Change =
   | from(HalfHour, Named)
   | becoming(StartHour, Length, Named)
   | temporary(StartHour, Length, Named)
+
+// A temperature, and the section that it's written at the end of. Both numbers wrap around.
+data Reading { section: u8, hour: u8, is_high: Bool, celsius: Celsius }
+type Celsius = Int where -99 <= it <= 99
 
 // Each section's values are made from its number, so a value shows which section it came from.
 // The opening conditions are number 1, and 0 means that there's no value.
@@ -119,6 +124,18 @@ fn written(setting: Setting, number: Int, change: Change) -> Text {
 
 const temporary_markers = ["TEMPO", "INTER", "PROB30", "PROB40 TEMPO"]
 
+// From two hours before the forecast starts to an hour after it ends.
+fn Setting.hour_of(self, reading: Reading) -> Int { Int(reading.hour) % (@length + 4) - 2 }
+
+fn Setting.temperature(self, reading: Reading) -> Text {
+  code = if reading.is_high { "TX" } else { "TN" }
+  sign = if reading.celsius < 0 { "M" } else { "" }
+
+  // It's spelled as the end of a period is, so that midnight may be hour 24.
+  stamp = @period(@hour_of(reading) - 1, 1)
+  "{code}{sign}{reading.celsius.abs().zero_pad(2)}/{stamp.last_bytes(4)}Z"
+}
+
 fn overlay(base: Sources, number: Int, named: Named) -> Sources {
   var sources = base
   for element in 0..4 {
@@ -174,17 +191,41 @@ fn model(hour_count: Int, opening: Named, changes: [Change]) -> List<List<Source
   hours
 }
 
-fn expect_agreement(setting: Setting, opening: Named, drawn: [Change]) {
+fn expect_agreement(setting: Setting, opening: Named, drawn: [Change], readings: [Reading]) {
   // There are only so many kinds of weather to tell the sections apart by.
   changes = drawn.first_items(weather_codes.size - 1).map(change => setting.fitted(change))
   valid = setting.period(0, setting.length)
   var text = "TAF EDDF {setting.stamp(-1)}00Z {valid} {groups(1, opening)}"
-  for index, change in changes { text.add("\n  {written(setting, index + 2, change)}") }
+  var celsius = Map<(Int, Bool), Int>(), unread = List<(Int, Reason)>()
+  for section in 0..=changes.size {
+    if section > 0 {
+      text.add("\n  {written(setting, section + 1, changes[section - 1])}")
+    }
+
+    for reading in readings.filter(
+      reading => Int(reading.section) % (changes.size + 1) == section
+    ) {
+      hour = setting.hour_of(reading)
+      if not 0 <= hour < setting.length {
+        unread.push((text.size + 1, :unknown))
+      } else if celsius.has((hour, reading.is_high)) {
+        unread.push((text.size + 1, :conflicting))
+      } else {
+        celsius[(hour, reading.is_high)] = reading.celsius
+      }
+
+      text.add(" {setting.temperature(reading)}")
+    }
+  }
 
   forecast = decode(text, setting.date(setting.first_hour() / 24 + setting.days_late))
-  expect forecast.unread.is_empty()
+  expect forecast.unread.map(group => (Int(group.offset), group.reason)) == unread
   expect forecast.header.issued == setting.unix_start() - 3600
-  for index, hour in forecast.hours { expect hour.start == setting.unix_start() + index * 3600 }
+  for index, hour in forecast.hours {
+    expect hour.start == setting.unix_start() + index * 3600
+    expect hour.high.map(high => Int(high)) == celsius.get((index, true))
+    expect hour.low.map(low => Int(low)) == celsius.get((index, false))
+  }
 
   decoded = forecast.hours.map(hour => {
     var all: List<Sources> = [sources_of(hour.prevailing)]
@@ -195,8 +236,13 @@ fn expect_agreement(setting: Setting, opening: Named, drawn: [Change]) {
   expect decoded == model(setting.length, opening, changes)
 }
 
-test "the timeline agrees with the model" (setting: Setting, opening: Named, drawn: List<Change>) {
-  expect_agreement(setting, opening, drawn)
+test "the timeline agrees with the model" (
+  setting: Setting,
+  opening: Named,
+  drawn: List<Change>,
+  readings: List<Reading>,
+) {
+  expect_agreement(setting, opening, drawn, readings)
 }
 
 // The eight hours from 20:00 on 28 February 2027.
@@ -212,8 +258,9 @@ const february = Setting {
 test "it agrees on a short forecast, whose sections often meet" (
   opening: Named,
   drawn: List<Change>,
+  readings: List<Reading>,
 ) {
-  expect_agreement(february, opening, drawn)
+  expect_agreement(february, opening, drawn, readings)
 }
 
 test "it agrees across the end of every month, however late the bulletin is" {
@@ -227,10 +274,15 @@ test "it agrees across the end of every month, however late the bulletin is" {
   }
 
   all = [true; 4]
-  expect_agreement(setting, all, [
+  changes: List<Change> = [
     :temporary(2, 4, all),
     :becoming(5, 2, [true, false, true, false]),
     :from(17, all),
     :temporary(20, 10, [false, true, false, true]),
+  ]
+
+  expect_agreement(setting, all, changes, [
+    Reading { section: 1, hour: 8, is_high: false, celsius: -3 },
+    Reading { section: 4, hour: 22, is_high: true, celsius: 12 },
   ])
 }

@@ -3,6 +3,7 @@
 import ../taf { Airport, Arrival, Forecast, decode, describe }
 import ../src/timeline { Hour }
 import ./feeds { feed_of, today }
+import ./slips { garblings }
 
 const start = "TAF EGLL 071700Z 0718/0722 24010KT CAVOK"
 
@@ -130,6 +131,22 @@ test "a wind after a temperature shows a lost marker just when it would after an
 
   kept = decode("EGLL 0718/0722 TX10/0719Z {each("", "XYZ")} 18030KT", today)
   expect kept.hours[1].prevailing.wind?.knots == 30
+}
+
+test "a temperature, sound or garbled, leaves the conditions as an unknown group would" {
+  body =
+    "9999 24010KT TEMPO 0719/0721 1 1/2SM RA FM072000 18005KT QFE 0998 PROB30 TEMPO 0720/0722 FG"
+  words = body.words().list()
+  at = each(0..=words.size)
+  before = "EGLL 0718/0722 {words[..at].join(" ")} "
+  after = " {words[at..].join(" ")}"
+  expected = decode("{before}??{after}", today).hours
+
+  // A slip that splits the group may leave a visibility or a marker, as it always could.
+  for group in garblings("TNM05/0719Z").filter(group => group.all(byte => byte > ' ')) {
+    hours = decode(concat([before, group, after]), today).hours
+    expect hours.map(hour => Hour { ..hour, high: none, low: none }) == expected
+  }
 }
 
 fn hours_of(airport: Airport) -> List<Hour> {
