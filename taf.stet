@@ -15,7 +15,10 @@ import ./src/holders { Holding, Schedule, covers, find_holders, holds }
 import ./src/sections { Section }
 import ./src/stretches { Stretch, cut, must_cut_at }
 import ./src/summary { summarize }
-import ./src/timeline { Hour, has_exact_possibilities, hours, prevailing_at, warns_of_all }
+import ./src/temperature { Temperature, spells_temperature }
+import ./src/timeline {
+  Hour, has_exact_possibilities, has_exact_temperatures, hours, prevailing_at, shows, warns_of_all,
+}
 import ./src/wording
 
 // The date on which a bulletin arrived. January is month 1. A date that doesn't exist is a Problem.
@@ -80,9 +83,28 @@ export fn decode(bulletin: [u8], arrival: Arrival) -> Forecast fails Problem {
     every hour in result.hours { has_exact_possibilities(result.sections, hour) }
   }
 
-  // The header and the sections are what the groups say, and every other group is reported.
+  // The header, the sections and the temperatures are what the groups say, and every other group is
+  // reported. Each temperature is on its own hour.
   claim if succeeds {
-    accounts_for_all(words, result.header, result.sections, listed_in(result.unread, spans))
+    reported = listed_in(result.unread, spans)
+    any temperatures: List<Temperature> {
+      accounts_for_all(words, result.header, result.sections, temperatures, reported)
+        and every hour in result.hours { has_exact_temperatures(temperatures, hour) }
+        and every temperature in temperatures {
+          any hour in result.hours { shows(hour, temperature) }
+        }
+    }
+  }
+
+  // Nobody is scored on a temperature that the bulletin doesn't give for that hour.
+  claim if succeeds {
+    every hour in result.hours {
+      every temperature: Temperature {
+        if shows(hour, temperature) {
+          any word in words { spells_temperature(word, temperature, result.header.valid) }
+        }
+      }
+    }
   }
 
   // Each report is of one whole group, and they're in the bulletin's order.

@@ -10,7 +10,9 @@ import ./header {
   plain_station_at, read_header, starts_forecast,
 }
 import ./sections { Section, are_sections_of, is_slip_of, read_sections, resembles }
-import ./temperature { Temperature, read_temperatures }
+import ./temperature {
+  Temperature, are_temperatures_of, have_no_clash, read_temperatures, spells_temperature,
+}
 
 pub data Bulletin {
   header: Header,
@@ -36,12 +38,27 @@ pub fn Bulletin.read(text: [u8], arrival: Date) -> Bulletin fails Problem {
   }
 
   claim if succeeds {
-    accounts_for_all(written, result.header, result.sections, listed_in(result.unread, split(text)))
+    accounts_for_all(
+      written,
+      result.header,
+      result.sections,
+      result.temperatures,
+      listed_in(result.unread, split(text)),
+    )
   }
 
   claim if succeeds {
     has_no_overlap(result.unread) and every group in result.unread {
       any span in split(text) { is_at(group, span) }
+    }
+  }
+
+  claim if succeeds {
+    valid = result.header.valid
+    have_no_clash(result.temperatures) and every found in result.temperatures {
+      valid.start <= found.at < valid.end
+        and found.at % 3600 == 0
+        and any word in written { spells_temperature(word, found, valid) }
     }
   }
 
@@ -54,12 +71,31 @@ pub fn Bulletin.read(text: [u8], arrival: Date) -> Bulletin fails Problem {
   (header, body_start) = read_header(words, arrival, edit verdicts)
   body_end = find_body_end(words, body_start)
   sections = read_sections(words[..body_end], body_start, header.valid, edit verdicts)
+  spec left = verdicts.reported()
+  spec strays = verdicts.unknown()
   temperatures = read_temperatures(words[..body_end], body_start, header.valid, edit verdicts)
   read_tail(words, body_end, edit verdicts)
   spec reported = verdicts.reported()
   prove is_header_of(header, words, body_start, reported)
-  prove are_sections_of(sections, words[..body_end], body_start, header.valid, reported[..body_end])
-  prove accounts_for_all(words, header, sections, reported)
+  prove are_sections_of(
+    sections,
+    words[..body_end],
+    body_start,
+    header.valid,
+    left[..body_end],
+    strays[..body_end],
+  )
+  prove are_temperatures_of(
+    temperatures,
+    words[..body_end],
+    body_start,
+    body_end,
+    header.valid,
+    strays,
+    reported,
+  )
+  prove is_body_of(sections, temperatures, words[..body_end], body_start, header.valid, reported)
+  prove accounts_for_all(words, header, sections, temperatures, reported)
   is_cut_short = has_section_after_end(words, body_end, header.valid)
   Bulletin { header, sections, temperatures, unread: verdicts.unread(spans), is_cut_short }
 }

@@ -98,6 +98,11 @@ pub fn Window.read_time(self, text: [u8]) -> UnixTime? {
 
 // Reads a day and an hour, such as 0718.
 pub fn Window.read_hour(self, text: [u8]) -> UnixTime? {
+  claim if result is some(at) { at % 3600 == 0 }
+  claim every at: UnixTime {
+    (result == at) == (text.size == 4 and spells_time(text, at, @first))
+  }
+
   if text.size == 4 { @resolve(try Stamp.parse(text)) } else { none }
 }
 

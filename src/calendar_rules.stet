@@ -21,6 +21,11 @@ pub spec fn spells_minute(text: [u8], at: Int, start: Int) -> Bool {
   text.size == 6 and spells_time(text, at, first_day_near(start))
 }
 
+// The same, for a day and an hour such as 0718.
+pub spec fn spells_hour(text: [u8], at: Int, start: Int) -> Bool {
+  text.size == 4 and spells_time(text, at, first_day_near(start))
+}
+
 // Four digits, a slash and four digits.
 pub spec fn has_period_shape(text: [u8]) -> Bool {
   text.size == 9 and every at, c in text {

@@ -109,9 +109,13 @@ pub fn Verdicts.is_unknown(self, at: Size) -> Bool {
 // Says of each group whether it's to be reported.
 pub spec fn Verdicts.reported(self) -> [Bool] { @reasons.map(reason => reason is not none) }
 
+// Says of each group whether it's to be reported as unknown.
+pub spec fn Verdicts.unknown(self) -> [Bool] { @reasons.map(reason => reason is some(:unknown)) }
+
 pub spec fn Verdicts.differ_only_in(self, other: Verdicts, start: Int, end: Int) -> Bool {
   @reasons.size == other.reasons.size and every at in 0..@reasons.size {
-    start <= at < end or @reported()[at] == other.reported()[at]
+    start <= at < end
+      or (@reported()[at] == other.reported()[at] and @unknown()[at] == other.unknown()[at])
   }
 }
 
@@ -121,6 +125,7 @@ pub fn Verdicts.accept(edit self, start: Int, end: Int) {
   claim @size() == (old self).size()
   claim every at in 0..@size() {
     @reported()[at] == ((old self).reported()[at] and not start <= at < end)
+      and @unknown()[at] == ((old self).unknown()[at] and not start <= at < end)
   }
 
   for index in start..end { @reasons[index] = none }
@@ -132,6 +137,8 @@ pub fn Verdicts.reject(edit self, start: Int, end: Int, reason: Reason) {
   claim @size() == (old self).size()
   claim every at in 0..@size() {
     @reported()[at] == ((old self).reported()[at] or start <= at < end)
+      and @unknown()[at]
+        == if start <= at < end { reason is :unknown } else { (old self).unknown()[at] }
   }
 
   for index in start..end { @reasons[index] = reason }

@@ -38,10 +38,17 @@ pub fn read_sections(
   edit verdicts: Verdicts,
 ) -> List<Section> {
   require start <= words.size <= verdicts.size()
-  proved require every at in start..words.size { verdicts.reported()[at] }
+  proved require every at in start..words.size { verdicts.unknown()[at] }
 
   claim verdicts.differ_only_in(old verdicts, start, words.size)
-  claim are_sections_of(result, words, start, valid, verdicts.reported()[..words.size])
+  claim are_sections_of(
+    result,
+    words,
+    start,
+    valid,
+    verdicts.reported()[..words.size],
+    verdicts.unknown()[..words.size],
+  )
 
   var end = next_marker(words, start)
   opening = read_elements(words[..end], start, edit verdicts)
@@ -56,6 +63,14 @@ pub fn read_sections(
     invariant places.size <= end + 1
     invariant are_placed(sections, places, words, start, valid, verdicts.reported()[..words.size])
     invariant leave_out_only_reported(places, start, end, verdicts.reported()[..words.size])
+    invariant have_strays(
+      places,
+      words,
+      start,
+      end,
+      verdicts.reported()[..words.size],
+      verdicts.unknown()[..words.size],
+    )
     invariant miss_no_marker(places, words, start, end, valid)
 
     marker = end
@@ -81,10 +96,15 @@ pub fn read_sections(
 // Reads one section's groups, from `start` to the end of `words`.
 fn read_elements(words: [[u8]], start: Size, edit verdicts: Verdicts) -> Elements {
   require start <= words.size <= verdicts.size()
-  proved require every at in start..words.size { verdicts.reported()[at] }
+  proved require every at in start..words.size { verdicts.unknown()[at] }
 
   claim verdicts.differ_only_in(old verdicts, start, words.size)
   claim are_read_from(result, words[start..], verdicts.reported()[start..words.size])
+  claim are_strays_of(
+    words[start..],
+    verdicts.reported()[start..words.size],
+    verdicts.unknown()[start..words.size],
+  )
 
   spec groups = words[start..]
   var elements = Elements {}, next = start, has_read = false, has_skipped = false
@@ -97,6 +117,11 @@ fn read_elements(words: [[u8]], start: Size, edit verdicts: Verdicts) -> Element
     invariant has_skipped == has_verdict(verdicts.reported()[start..words.size], next - start, true)
     invariant every done in 0..next - start {
       not shows_lost_marker(groups, verdicts.reported()[start..words.size], done)
+    }
+
+    invariant every done in 0..next - start {
+      verdicts.unknown()[start + done] == (named_by(groups, done) is none)
+        and not (verdicts.reported()[start + done] and is_wind(groups, done))
     }
 
     at = next

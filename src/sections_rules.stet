@@ -1,5 +1,6 @@
 // How a forecast's sections stand to the groups that they were read from. `reported` says of each
-// group whether the caller is told that it went unread.
+// group whether the sections left it unread. The caller is told of each of those, unless it's a
+// stray that turns out to be a temperature.
 
 part of sections
 
@@ -13,11 +14,13 @@ pub spec fn are_sections_of(
   start: Int,
   valid: Period,
   reported: [Bool],
+  strays: [Bool],
 ) -> Bool {
   opaque
   any places: List<Place> {
     are_placed(sections, places, words, start, valid, reported)
       and leave_out_only_reported(places, start, words.size, reported)
+      and have_strays(places, words, start, words.size, reported, strays)
       and miss_no_marker(places, words, start, words.size, valid)
   }
 }
@@ -60,6 +63,42 @@ spec fn fills(elements: Elements, place: Place, words: [[u8]], reported: [Bool])
 spec fn leave_out_only_reported(places: [Place], start: Int, end: Int, reported: [Bool]) -> Bool {
   0 <= start and end <= reported.size and every at in start..end {
     reported[at] or any place in places { place.marker <= at < place.end }
+  }
+}
+
+// The strays are all among the sections' own groups, and so never in a note or a section that's
+// left out.
+spec fn have_strays(
+  places: [Place],
+  words: [[u8]],
+  start: Int,
+  end: Int,
+  reported: [Bool],
+  strays: [Bool],
+) -> Bool {
+  0 <= start
+    and end <= strays.size
+    and every at in start..end {
+      if strays[at] {
+        any place in places { place.first <= at < place.end }
+      }
+    }
+    and every place in places {
+      Place { first, end: last, .. } = place
+      first <= last <= words.size
+        and last <= reported.size
+        and last <= strays.size
+        and are_strays_of(words[first..last], reported[first..last], strays[first..last])
+    }
+}
+
+// A section's strays are the groups that name no element, up to any wind that shows a lost marker.
+spec fn are_strays_of(groups: [[u8]], reported: [Bool], strays: [Bool]) -> Bool {
+  opaque
+  groups.size == reported.size == strays.size and every at, is_stray in strays {
+    is_stray
+      == (named_by(groups, at) is none
+        and every earlier in 0..at { not (reported[earlier] and is_wind(groups, earlier)) })
   }
 }
 

@@ -1,6 +1,8 @@
 // Reads a forecast's highs and lows, such as TX12/0814Z and TNM01/0806Z.
 
-import ./calendar { Period, UnixTime, Window }
+part temperature_rules
+
+import ./calendar { Period, UnixTime, Window, spells_hour }
 import ./groups { Verdicts }
 
 pub type Extreme = high | low
@@ -9,6 +11,11 @@ pub data Temperature { extreme: Extreme, celsius: i8, at: UnixTime }
 
 // The valid period only dates the day, so the hour may be outside it.
 pub fn Temperature.parse(group: [u8], valid: Period) -> Temperature? {
+  claim if result is some(found) { found.at % 3600 == 0 }
+  claim every written: Temperature {
+    (result == written) == spells_temperature(group, written, valid)
+  }
+
   if not group.starts_with("TX") and not group.starts_with("TN") { return none }
   is_below_zero = group.get(2) == 'M'
   rest = group[if is_below_zero { 3 } else { 2 }..]
@@ -31,9 +38,33 @@ pub fn read_temperatures(
   edit verdicts: Verdicts,
 ) -> List<Temperature> {
   require start <= words.size <= verdicts.size()
+  spec strays = old verdicts.unknown()
+
+  claim verdicts.differ_only_in(old verdicts, start, words.size)
+  claim every at in start..words.size {
+    strays[at] or verdicts.reported()[at] == (old verdicts).reported()[at]
+  }
+
+  claim are_temperatures_of(result, words, start, words.size, valid, strays, verdicts.reported())
+  claim every found in result { found.at % 3600 == 0 }
 
   var temperatures = List<Temperature>()
   for at in start..words.size {
+    invariant verdicts.differ_only_in(old verdicts, start, at)
+    invariant every done in start..at {
+      strays[done] or verdicts.reported()[done] == (old verdicts).reported()[done]
+    }
+
+    invariant are_temperatures_of(
+      temperatures,
+      words,
+      start,
+      at,
+      valid,
+      strays,
+      verdicts.reported(),
+    )
+
     if not verdicts.is_unknown(at) { continue }
     found = Temperature.parse(words[at], valid) else continue
 

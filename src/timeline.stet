@@ -5,7 +5,7 @@ part timeline_rules
 import ./calendar { Period, UnixTime, seconds_per_hour }
 import ./conditions { Conditions }
 import ./sections { Kind, Section }
-import ./temperature { Temperature, celsius_at }
+import ./temperature { Temperature, celsius_at, have_no_clash }
 
 // Conditions that may take the place of the prevailing ones for some of an hour.
 pub data Possible {
@@ -35,6 +35,15 @@ pub fn hours(valid: Period, sections: [Section], temperatures: [Temperature]) ->
   claim every hour in result { hour.prevailing == prevailing_at(sections, hour.start) }
   claim every hour in result { warns_of_all(sections, hour.start, hour.possible) }
   claim every hour in result { has_exact_possibilities(sections, hour) }
+  claim if have_no_clash(temperatures) {
+    every hour in result { has_exact_temperatures(temperatures, hour) }
+  }
+
+  claim every found in temperatures {
+    if valid.start <= found.at < valid.end and found.at % 3600 == 0 {
+      result[(found.at - valid.start) / 3600].start == found.at
+    }
+  }
 
   count = (valid.end - valid.start) / seconds_per_hour
   List.filled_by(

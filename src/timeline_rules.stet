@@ -91,6 +91,18 @@ pub proof fn temporary_never_prevails(
   claim prevailing_at(sections, at) == prevailing_at(others, at)
 }
 
+// An hour has each of the temperatures that name it, and no other.
+pub spec fn has_exact_temperatures(temperatures: [Temperature], hour: Hour) -> Bool {
+  every temperature: Temperature {
+    shows(hour, temperature) == (temperature.at == hour.start and temperatures.has(temperature))
+  }
+}
+
+pub spec fn shows(hour: Hour, temperature: Temperature) -> Bool {
+  own = if temperature.extreme is :high { hour.high } else { hour.low }
+  hour.start == temperature.at and own == temperature.celsius
+}
+
 // Bad weather mustn't go missing. Each temporary section that touches the hour, and hasn't been
 // replaced, is among its possibilities, with every element that it names.
 pub spec fn warns_of_all(sections: [Section], start: Int, possible: [Possible]) -> Bool {
