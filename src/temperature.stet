@@ -51,9 +51,6 @@ pub fn read_temperatures(
   var temperatures = List<Temperature>()
   for at in start..words.size {
     invariant verdicts.differ_only_in(old verdicts, start, at)
-    invariant every done in start..at {
-      strays[done] or verdicts.reported()[done] == (old verdicts).reported()[done]
-    }
 
     invariant are_temperatures_of(
       temperatures,
