@@ -1,7 +1,7 @@
 # taf
 A library for C programs that decodes a TAF, the coded forecast for an airport. Pass it one bulletin
-and the date that it arrived. It returns each hour's prevailing and possible conditions, a summary
-in plain English, and the position of every group that it didn't understand.
+and the date that it arrived. It returns each hour's prevailing and possible conditions and any high
+or low, a summary in plain English, and the position of every group that it didn't understand.
 It can also [follow a feed](#follow-a-feed) of bulletins, with many airports and their amendments.
 
 ## Try it
@@ -52,13 +52,16 @@ int main(void) {
 }
 ```
 - Times are Unix seconds, speeds are knots, visibility is meters and cloud heights are feet.
+- An hour's `high` and `low` are degrees Celsius. Most hours have neither, so test `is_some`.
 - Text has no zero byte after it. `taf_describe` puts one hour's conditions into words.
 - The library keeps no state, so threads can decode at the same time, each with its own heap.
 - A real bulletin takes about 10 microseconds. The result has an entry for each hour of each
   temporary section, so a hostile 64 KB bulletin can ask for about 110 MB. Keep the heap's `limit`.
 
-It reads wind, visibility, weather and cloud groups, CAVOK and NSW, and FM, BECMG, TEMPO, INTER and
-PROB sections. Anything else is reported as unread, including temperatures, wind shear and remarks.
+It reads wind, visibility, weather and cloud groups, CAVOK and NSW, highs and lows such as TX12/0814Z
+and TNM01/0806Z, and FM, BECMG, TEMPO, INTER and PROB sections. Anything else is reported as unread,
+including wind shear and remarks. So is a temperature outside the valid period or at its very end,
+since the timeline has no hour for it.
 Four digits after an unknown word are unread too, since QFE 0998 is a pressure. So a real visibility
 is sometimes lost that way, as in XYZ 4000, though it's always reported.
 [NOTES.md](NOTES.md) has the choices that it makes where a bulletin is unclear.
@@ -72,7 +75,7 @@ again with each new one. A bad bulletin never fails it. It returns:
   positions count from the start of the bulletin.
 - **Airports,** in order of their codes. Each has every hour that one of its forecasts or
   cancellations covers, and skips those between. An hour names the entry that holds it, and has that
-  forecast's prevailing and possible conditions, or is canceled and has none.
+  forecast's prevailing and possible conditions, high and low, or is canceled and has none.
 
 Of the forecasts and cancellations that cover an hour:
 1. The one issued last, at or before the hour's start, holds it. So an amendment doesn't rewrite an
@@ -84,6 +87,7 @@ Of the forecasts and cancellations that cover an hour:
 It has these limits:
 - One with no readable issue time counts as issued at the start of its valid period. So it may hold
   hours that had begun before it really came out.
+- An hour has no temperature from a forecast that doesn't hold it. Those are in the entries' hours.
 - NIL and the other problems hold no hours, so a refused amendment leaves the older forecast
   standing. Look at the entries' problems.
 - A later forecast is found only if it starts in one of the ways that NOTES.md lists. One with no
@@ -155,22 +159,24 @@ taf.stet, and their terms are in the files named *_rules.stet and in src/groups.
 - The timeline has each hour of the valid period exactly once, in order.
 
 **Sections and unread groups**
-- Each byte that isn't blank is in one group. Each group is in the header, is in a section, is an
-  `=`, or is reported. Each report is the exact position of one group, in the bulletin's order.
+- Each byte that isn't blank is in one group. Each group is in the header, is in a section, is a
+  temperature, is an `=`, or is reported. Each report is the exact position of one group, in the
+  bulletin's order.
 - The opening conditions come first. Each other section has the kind, period and percent that its
   marker gives, in the bulletin's order.
 - Between the header and the end of the body, a sound marker always opens a section, unless odds
   before it or a stray period after it could be part of it.
 - A TEMPO or INTER that comes straight after odds never opens a section without them, even if
   they're garbled in the ways that NOTES.md lists.
-- A section says all that its unreported groups do, and nothing else. Its groups stop at the next
-  note or marker, even one that's garbled in the ways that NOTES.md lists. So what's written under
-  TEMPO never gets into a lasting section.
+- A section says all that its unreported groups do, apart from temperatures, and nothing else. Its
+  groups stop at the next note or marker, even one that's garbled in the ways that NOTES.md lists.
+  So what's written under TEMPO never gets into a lasting section.
 - Four digits straight after an unknown group that's made only of letters, in the same section, are
   reported, and don't count as a readable group.
 - A wind that has both a read and an unread group before it in its section is reported, with the
-  rest of that section. Any other readable group in a section is reported only if another group
-  gives the section that element, or it follows a wind that's reported.
+  rest of that section. A temperature counts as unread for that. Any other readable wind,
+  visibility, weather or cloud in a section is reported only if another group gives the section that
+  element, or it follows a wind that's reported.
 - No section has a group from after an =, or from a remark or another forecast that starts in one of
   the ways that NOTES.md lists.
 
@@ -186,6 +192,15 @@ taf.stet, and their terms are in the files named *_rules.stet and in src/groups.
   each once, in the bulletin's order, and nothing else.
 - Each has the elements that its section names, and the prevailing values of the rest. One that is,
   or is written under, a 'from' section in mid-hour takes the rest from that section instead.
+
+**Temperatures**
+- An hour's high or low has the sign, value and hour of a TX or TN group that isn't reported. Its day
+  is dated as a section's is.
+- That group is in a section that was kept, and before any wind there that's reported. So it's never
+  from a heading, a note, a remark, a section that's left out or after the end.
+- Each sound temperature in such a place, for an hour of the valid period, is on that hour. The
+  exception is a second high or low for one hour, which is reported, as is one outside the period.
+- To the sections, a temperature is a group that they can't read. It gives them no element.
 
 **A feed**
 - The entries go through the bulletins in order, and cover each one's bytes exactly once. Each has
@@ -205,6 +220,7 @@ taf.stet, and their terms are in the files named *_rules.stet and in src/groups.
 ## What's only tested
 - What a single wind, visibility, weather or cloud group means, and whether it can be read. The
   proofs take those readers' word for it. Tests try every weather code, speed and distance.
+- That a temperature is never taken for one of those groups, or for a marker.
 - The order of a section's weather groups and cloud layers, the limit of eight, and which of two
   groups that name the same element is kept.
 - Finding the issue time and the labels; headers of other forms, and their airports; and which
@@ -220,8 +236,9 @@ taf.stet, and their terms are in the files named *_rules.stet and in src/groups.
 - The summary, the wording and the C callers. The warning of a section after an early = is tested on
   generated bulletins.
 
-The timeline is also compared with a separate model, on generated bulletins at the ends of months.
-So are a feed's airports, and those feeds are tried with their bulletins reordered.
+The timeline and its temperatures are also compared with a separate model, on generated bulletins at
+the ends of months. So are a feed's airports, and those feeds are tried with their bulletins
+reordered.
 The sample bulletins were written by hand, and not taken from a live feed.
 
 Some damage can't be seen. A slip that turns one real group into another is read as written. If a
