@@ -141,6 +141,14 @@ it does from `taf_decode`. A daemon should set the heap's `limit` to suit its fe
 These hold for any bytes and any arrival date. The claims are on `decode` and `decode_feed` in
 taf.stet, and their terms are in the files named *_rules.stet and in src/groups.stet.
 
+A *group* is one word of a bulletin. It's *reported* if it's in the list of unread groups. A *marker*
+is what opens a section, such as `FM072000` or `PROB30 TEMPO 0719/0721`, and PROB30 is its *odds*.
+The rules share two limits:
+- Those about times, groups, conditions and temperatures are for a bulletin that gives a forecast.
+  One that gives a problem reports no groups.
+- Markers, notes, remarks and the next forecast are known by the shapes that NOTES.md lists. The
+  proofs don't show that those guesses are right. See [where they go wrong](#what-can-go-wrong).
+
 **The call**
 - Decoding a bulletin or a feed ends, and never panics. It can still run out of memory.
 - A bulletin that begins like `TAF KJFK 311730Z 3118/0124`, with or without AMD or COR after the
@@ -149,11 +157,11 @@ taf.stet, and their terms are in the files named *_rules.stet and in src/groups.
   CNL next.
 - A forecast is amended just when its header has an AMD that isn't reported as unread, and likewise
   for corrected and COR. So a label that's reported as part of a heading doesn't count.
-- A header that's followed by NIL or CNL never gives a forecast.
+- A header with NIL or CNL straight after its valid period never gives a forecast.
 
 **Times**
-- The valid period is what the first group of that shape says, and starts from 25 days before the
-  arrival date to 2 days after. It's never over 36 hours long.
+- The valid period is what the first group shaped like `3118/0124` says. It starts from 25 days before
+  the arrival date to 2 days after, and is never over 36 hours long.
 - Its end, and each later section's times, are the ones that are written, on dates from 13 days
   before its first day to 14 days after.
 - The timeline has each hour of the valid period exactly once, in order.
@@ -164,51 +172,56 @@ taf.stet, and their terms are in the files named *_rules.stet and in src/groups.
   bulletin's order.
 - The opening conditions come first. Each other section has the kind, period and percent that its
   marker gives, in the bulletin's order.
-- Between the header and the end of the body, a sound marker always opens a section, unless odds
-  before it or a stray period after it could be part of it.
-- A TEMPO or INTER that comes straight after odds never opens a section without them, even if
-  they're garbled in the ways that NOTES.md lists.
-- A section says all that its unreported groups do, apart from temperatures, and nothing else. Its
-  groups stop at the next note or marker, even one that's garbled in the ways that NOTES.md lists.
-  So what's written under TEMPO never gets into a lasting section.
+- Up to the first =, remark or next forecast, a well-formed marker opens a section if its period
+  touches the valid period. An FM's time has to be inside the valid period. The exception is a marker
+  with stray odds before it or a stray period after it.
+- A TEMPO or INTER that comes straight after odds, even garbled ones, never opens a section without
+  them.
+- A section says all that its unreported groups do, apart from temperatures, and nothing else.
+- A section stops at the next note or marker, even a garbled one. So a TEMPO's groups never join the
+  section before it, as long as the TEMPO is recognized.
 - Four digits straight after an unknown group that's made only of letters, in the same section, are
   reported, and don't count as a readable group.
-- A wind that has both a read and an unread group before it in its section is reported, with the
-  rest of that section. A temperature counts as unread for that. Any other readable wind,
-  visibility, weather or cloud in a section is reported only if another group gives the section that
-  element, or it follows a wind that's reported.
-- No section has a group from after an =, or from a remark or another forecast that starts in one of
-  the ways that NOTES.md lists.
+- A wind that has both a read and an unread group before it in its section is taken for a sign of a
+  lost marker. It's reported, with the rest of that section. A temperature counts as unread for that.
+- Any other readable wind, visibility, weather or cloud in a section is used, unless another group
+  gives the section that element, or it follows a wind that's reported.
+- No section has a group from after an =, from a remark or from the next forecast.
 
 **What prevails**
 - The opening conditions prevail until the first lasting change.
 - Once a 'from' section prevails, nothing is left of the earlier conditions, and they never return.
-- A finished 'becoming' section changes the elements that it names, and no others.
+- At the end of its period, a 'becoming' section changes the elements that it names, and no others.
+  One that a 'from' section has cut short changes nothing.
 - Striking out a temporary section never changes the prevailing conditions.
 
 **What's possible**
 - An hour lists each temporary or 'becoming' section whose period touches it, unless a 'from'
   section has replaced that one, and each 'from' section that starts partway through it. It lists
   each once, in the bulletin's order, and nothing else.
-- Each has the elements that its section names, and the prevailing values of the rest. One that is,
-  or is written under, a 'from' section in mid-hour takes the rest from that section instead.
+- Each has the elements that its section names, and the prevailing values of the rest. But in an hour
+  that a 'from' section splits, that section takes nothing from the prevailing conditions, and those
+  written after it take the rest from it.
 
 **Temperatures**
 - An hour's high or low has the sign, value and hour of a TX or TN group that isn't reported. Its day
   is dated as a section's is.
 - That group is in a section that was kept, and before any wind there that's reported. So it's never
   from a heading, a note, a remark, a section that's left out or after the end.
-- Each sound temperature in such a place, for an hour of the valid period, is on that hour. The
-  exception is a second high or low for one hour, which is reported, as is one outside the period.
-- To the sections, a temperature is a group that they can't read. It gives them no element.
+- Each well-formed temperature in such a place is on its hour. It's reported instead if that hour is
+  outside the valid period, or if it's a second high or low for that hour. This relies on its not
+  being taken for a marker or another kind of group, which is only tested.
+- A group that's read as a temperature gives no wind, visibility, weather or cloud.
 
 **A feed**
+
+These take each entry's airport, labels and issue time as they were read, and a cancellation's period
+too. Reading them is only tested, apart from what's said above.
 - The entries go through the bulletins in order, and cover each one's bytes exactly once. Each has
   what `decode` gives for its bytes alone, with unread positions from the bulletin's start.
-- Once a bulletin has had a TAF, period, NIL, CNL, =, wind or cloud group, each later forecast starts
-  an entry at its labels, or at its code if it has none. That's a code with TAF among the labels
-  before it, a code and NIL after an =, or a code that's otherwise known as a next forecast and
-  couldn't be a heading's office.
+- A forecast that's recognized after another starts its own entry, at its labels (such as TAF AMD) or
+  else at its code. The earlier one may be garbled, as long as it has a TAF, period, NIL, CNL, =, wind
+  or cloud group. A code that could be a heading's office, as in FTUK31 EGGY 071700, doesn't count.
 - The airports are just those with a forecast or a cancellation, once each and in order. Each has
   just the hours of their valid periods, once each and in order.
 - Each hour names the entry that the three rules above give it to, which is one of that airport's.
@@ -221,14 +234,15 @@ taf.stet, and their terms are in the files named *_rules.stet and in src/groups.
 - What a single wind, visibility, weather or cloud group means, and whether it can be read. The
   proofs take those readers' word for it. Tests try every weather code, speed and distance.
 - That a temperature is never taken for one of those groups, or for a marker.
-- The order of a section's weather groups and cloud layers, the limit of eight, and which of two
-  groups that name the same element is kept.
+- That a section keeps its weather groups and cloud layers after the first, in order and up to eight
+  of each, and which of two groups that conflict is kept.
 - Finding the issue time and the labels; headers of other forms, and their airports; and which
   problem or which reason for an unread group is given.
+- That CNL gives a cancellation, with the airport and the period that are written.
 - That one lost, changed or added byte doesn't hide a marker. Tests damage two bulletins at every
   position, in Stet and from C, and check what then prevails and what's reported. They also try
   a slip in both a marker's keyword and its time, in RMK, and in a header's times.
-- That no real group is taken for a marker, a note or a remark.
+- That no wind, visibility, weather or cloud group is taken for a marker, a note or a remark.
 - That a feed's bulletins are cut nowhere else, so that a heading stays with the first forecast and
   no forecast is cut in two; and where a header such as KBLV TAF 0718/0824 CNL starts. Tests also try
   slips all through a NIL, canceled or refused forecast, and check the sound one after it.
@@ -241,11 +255,17 @@ the ends of months. So are a feed's airports, and those feeds are tried with the
 reordered.
 The sample bulletins were written by hand, and not taken from a live feed.
 
+## What can go wrong
 Some damage can't be seen. A slip that turns one real group into another is read as written. If a
 marker's period is garbled and its keyword has two slips, or a 'from' section has a slip in both and
 no wind, the groups after it may join the section before. A remark is read as more of the forecast
 if it starts with no word that NOTES.md lists, and so is a marker after RM, RK, RAK or RMA. If an
 early = has no sound marker after it, the groups there are reported, but the summary has no warning.
+
+A word of four letters can be taken for the next airport, as in `TILL 071900Z` or
+`BEMC 0719/0721 27020KT`. The rest of the forecast is then left out, with no warning in the summary.
+The reverse happens too: if a next forecast isn't recognized and has no = before it, its sections and
+temperatures go to the airport before it. [REVIEWS.md](REVIEWS.md) has examples.
 
 `taf_describe` and `taf_explain` check their arguments on each call, and abort on a malformed one.
 What `taf_decode` returned is always well formed.
