@@ -1,14 +1,7 @@
 # Notes
 
 ## Open questions
-Each has the answer that the library gives today.
-
-- **Where should a temperature go if its hour is outside the valid period?** That includes the
-  period's very end, as with TX12/0824Z in 0718/0824. Rule 1 allows no such hour, and it can't be
-  moved to another. So it's on no hour, has no line in the summary, and is reported as unknown.
-- **Should an airport's hour show a temperature from a forecast that doesn't hold it?** It doesn't,
-  by rule 8, even if the amendment that holds it gives none. To score every temperature that was
-  issued, use the hours of each entry's own forecast.
+None.
 
 ## Rules that must always hold
 1. The timeline has every hour of the valid period exactly once, in order, and no other hour.
@@ -101,6 +94,10 @@ Each has the answer that the library gives today.
   a day, an hour and Z. M00 is 0. The day is dated as a section's is, and hour 24 ends it.
 - A temperature belongs to the whole forecast, whichever section it's written in. It goes on the
   hour that it names, and no other.
+- One whose hour is outside the valid period, or at its very end as with TX12/0824Z in 0718/0824, is
+  on no hour, has no line in the summary, and is reported as unknown.
+- An airport's hour shows no temperature from a forecast that doesn't hold it, even if the amendment
+  that holds it gives none. Each entry's own forecast still has its temperatures.
 - Of two highs, or two lows, for one hour, the first holds and the second is reported as
   conflicting, even if they agree. A high and a low aren't compared.
 - One that's garbled is reported as unknown. One in a heading, a section that's left out, a note or
