@@ -1,25 +1,10 @@
 // Checks that an answer looks no surer than its bulletin is.
 
-import ../taf { Arrival, Forecast, decode, describe, explain }
+import ../taf { Arrival, decode, describe, explain }
+import ./evening { all_for, forecast, start, unread, warning }
 import ./slips { garblings }
 
 const arrival = Arrival { year: 2027, month: 1, day: 7 }
-const start = "TAF EGLL 071700Z 0718/0722 24010KT 9999 SCT030"
-const warning = "More of this forecast may follow its end mark, and is left out.\n"
-
-// Decodes a fine evening's forecast, with this after its opening conditions.
-fn forecast(rest: Str) -> Forecast { decode(start + rest, arrival) }
-
-fn unread(rest: Str) -> Text {
-  text = start + rest
-  groups = forecast(rest).unread.map(group => {
-    "{text.bytes[group.offset..][..group.size].utf8_lossy()}:{group.reason.name}"
-  })
-
-  groups.join(" ")
-}
-
-fn all_for(reason: Str, groups: Str) -> Text { groups.words().map(w => "{w}:{reason}").join(" ") }
 
 test "a section after the end mark is left out, with a warning" {
   rest = "= FM072000 00000KT 0200 FG VV001="

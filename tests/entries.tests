@@ -2,21 +2,11 @@
 
 import ../taf { Arrival, DatedBulletin, Entry, Feed, Forecast, Outcome, decode, decode_feed }
 import ../src/groups { Unread }
-import ./feeds { feed_of, original, today }
+import ./feeds { airports, feed_of, forecast_in, original, today }
 import ./slips { slips_between }
 
 fn places(feed: Feed) -> List<(Int, Int, Int)> {
   feed.entries.map(entry => (entry.bulletin, entry.offset, entry.size))
-}
-
-// Each airport's code, and how many hours it has.
-fn airports(feed: Feed) -> List<(Text, Int)> {
-  feed.airports.map(airport => (airport.station, airport.hours.size))
-}
-
-fn forecast_in(entry: Entry) -> Forecast {
-  :forecast(forecast) = entry.outcome else panic("the entry has a problem")
-  forecast
 }
 
 const four_airports = "FTUK31 EGGY 071700 TAF EGLC 071700Z NIL= {original} EGSS NIL="
