@@ -1,7 +1,7 @@
 // Checks that plain English and garbled weather don't end a forecast.
 
 import ../taf { describe }
-import ./evening { all_for, forecast, reports, start, storm }
+import ./evening { all_for, forecast, reports, start, storm, unread, warning }
 import ./feeds { airports, feed_of, forecast_in, offsets }
 
 test "a storm prevails after an English word and a time" {
@@ -21,4 +21,46 @@ test "the time of the next forecast is part of a remark" {
   expect offsets(feed) == [0, 85]
   expect airports(feed) == [("EGKK", 2), ("EGLL", 4)]
   expect reports(forecast_in(feed.entries[0])) == all_for("remark", "47 52 55 60 64 72 77")
+}
+
+const english: [Str; 6] = ["TILL", "THRU", "FROM", "NEXT", "LAST", "RISK"]
+
+// Each of these makes a next forecast of an airport's code, at least after an =.
+const header_ends: [Str; 7] = [
+  "071900Z",
+  "071900Z 0719/0721 CAVOK",
+  "0719/0721 27020KT",
+  "RTD 071900 0719/0721 27020KT",
+  "0719/0721 CAVOK",
+  "NIL",
+  "071900Z NIL",
+]
+
+test "an English word starts no entry, whatever is around it" {
+  before = each("", "RA", "TEMPO 0718/0720 RA", "RMK FG", "AMD", "=", "= COR")
+  feed = feed_of(["{start} {before} {each(english)} {each(header_ends)} {storm}="])
+  expect offsets(feed) == [0]
+  expect airports(feed) == [("EGLL", 4)]
+}
+
+test "a section after an English word is read or warned of, unless it's in a remark" {
+  word = each(english)
+  words = "{word} {each(header_ends)} {storm}="
+  if word == "LAST" {
+    expect unread(" {words}") == all_for("remark", words.trim_suffix("="))
+  } else {
+    expect forecast(" {words}").hours[2..] == forecast(" {storm}=").hours[2..]
+    expect forecast(" {words}").summary.contains("This leaves out")
+    expect forecast("= {words}").summary.ends_with(warning)
+  }
+}
+
+test "a TAF before an English word still starts an entry" {
+  text = "{start}{each(" ", "=")}{each("TAF", "TAF AMD")} {each(english)} {each(header_ends)}="
+  expect offsets(feed_of([text])) == [0, 47]
+}
+
+test "so does a code that's one letter from an English word" {
+  code = each("TILX", "THRA", "FROA", "NEXA", "LASK", "RJSK")
+  expect offsets(feed_of(["{start} {code} 071900Z 0719/0721 CAVOK="])) == [0, 47]
 }
