@@ -31,6 +31,8 @@ None.
   known by a code, any labels and time, a period and a wind, unless the code could be weather or a
   marker, as VAPO could. With none of those, its sections are taken for the first airport's, though
   after an = they only add the warning below.
+- TILL, THRU, FROM, NEXT, LAST and RISK never start a next forecast, even after an =. A TAF before
+  one still does.
 - Groups after the first = aren't read, and are reported as coming after the end. If a marker that
   would have opened a section is among them, before any next forecast, the summary's last line is
   "More of this forecast may follow its end mark, and is left out." A marker in a remark wouldn't

@@ -118,7 +118,7 @@ pub fn starts_forecast(words: [[u8]], at: Size) -> Bool {
   claim result == is_next_forecast(words, at)
 
   if words[at] == "TAF" { return true }
-  if parse_station(words[at]) is none { return false }
+  if parse_station(words[at]) is none or is_english(words[at]) { return false }
   if words.get(at + 1) is some(issued)
       and issued.size == 7
       and issued[6] == 'Z'
@@ -135,6 +135,11 @@ pub fn starts_forecast(words: [[u8]], at: Size) -> Bool {
   }
 
   false
+}
+
+// Notes and remarks put these before a time, where they'd pass for an airport code.
+pub fn is_english(word: [u8]) -> Bool {
+  word is "TILL" | "THRU" | "FROM" | "NEXT" | "LAST" | "RISK"
 }
 
 // Returns the index of the valid period, or of the NIL that stands in for it.

@@ -69,7 +69,7 @@ pub spec fn is_next_forecast(words: [[u8]], at: Int) -> Bool {
   word = words.get(at) else return false
   if word == "TAF" { return true }
   next = words.get(at + 1) else return false
-  if not is_station(word) { return false }
+  if not is_station(word) or is_english_word(word) { return false }
   if next.size == 7 and next[6] == 'Z' and every c in next[..6] { '0' <= c <= '9' } { return true }
   not is_marker_piece(word)
     and Elements.parse(word) is none
@@ -78,6 +78,10 @@ pub spec fn is_next_forecast(words: [[u8]], at: Int) -> Bool {
         and Wind.parse(words[period_at + 1]) is not none
         and every between in at + 1..period_at { is_label_or_time(words[between]) }
     }
+}
+
+pub spec fn is_english_word(word: [u8]) -> Bool {
+  word is "TILL" | "THRU" | "FROM" | "NEXT" | "LAST" | "RISK"
 }
 
 // The time may be garbled, or in pieces.

@@ -6,8 +6,8 @@ import ./calendar { has_period_shape, looks_like_period }
 import ./conditions { Elements }
 import ./groups { split, words_of }
 import ./header {
-  could_end_time, follows_product, is_issuing_office, is_label, is_next_forecast, is_station,
-  is_wind_or_cloud, parse_station, starts_forecast,
+  could_end_time, follows_product, is_english, is_english_word, is_issuing_office, is_label,
+  is_next_forecast, is_station, is_wind_or_cloud, parse_station, starts_forecast,
 }
 
 // The bytes from `start` up to `end`.
@@ -101,7 +101,10 @@ fn is_forecast_code(words: [[u8]], at: Size) -> Bool {
   claim if result { at < words.size and is_station(words[at]) }
   claim if is_known_by_code(words, at) and is_station(words[at]) { result }
 
-  if not is_code(words, at) or is_issuing_office(words, at) { return false }
+  if not is_code(words, at) or is_english(words[at]) or is_issuing_office(words, at) {
+    return false
+  }
+
   if starts_forecast(words, at) { return true }
   words.get(at - 1) is some("=")
     and (words.get(at + 1) is some("NIL") or has_taf(words[at..times_end(words, at)]))

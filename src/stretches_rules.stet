@@ -27,7 +27,8 @@ spec fn is_known_by_code(words: [[u8]], at: Int) -> Bool {
   before = words.get(at - 1) else return false
   after = words.get(at + 1) else return false
   could_be_office = before.size == 6 and before[..2] is "FT" | "FC" and after.size == 6
-  (is_next_forecast(words, at) and not could_be_office) or (before == "=" and after == "NIL")
+  (is_next_forecast(words, at) and not could_be_office)
+    or (before == "=" and after == "NIL" and not is_english_word(words[at]))
 }
 
 spec fn is_sign_of_forecast(word: [u8]) -> Bool {
