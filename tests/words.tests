@@ -64,3 +64,21 @@ test "so does a code that's one letter from an English word" {
   code = each("TILX", "THRA", "FROA", "NEXA", "LASK", "RJSK")
   expect offsets(feed_of(["{start} {code} 071900Z 0719/0721 CAVOK="])) == [0, 47]
 }
+
+test "a garbled group that's two slips from RMK is only unknown" {
+  decoded = forecast(" {each("RASK", "RMSN", "3SMK")} {storm} TX12/0719Z=")
+  expect decoded.hours == forecast(" {storm} TX12/0719Z=").hours
+  expect decoded.hours[1].high == 12
+  expect reports(decoded) == "47:unknown"
+}
+
+test "one slip from RMK still starts a remark" {
+  remark = "{each("RMKS", "RMXK")} {storm} TX12/0719Z"
+  expect unread(" {remark}=") == all_for("remark", remark)
+}
+
+test "a mere risk doesn't prevail, and a storm after it does" {
+  decoded = forecast(" RISK OF TS {storm}=")
+  expect decoded.hours == forecast(" {storm}=").hours
+  expect reports(decoded) == all_for("bad_section", "47 52 55")
+}
