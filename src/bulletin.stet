@@ -9,7 +9,7 @@ import ./header {
   Header, Problem, gives_valid_period, has_plain_header, is_header_of, is_next_forecast,
   plain_station_at, read_header, starts_forecast,
 }
-import ./sections { Section, are_sections_of, is_slip_of, read_sections, resembles }
+import ./sections { Section, are_sections_of, read_sections, resembles }
 import ./temperature {
   Temperature, are_temperatures_of, have_no_clash, read_temperatures, spells_temperature,
 }

@@ -1,8 +1,8 @@
 // Checks that plain English and garbled weather don't end a forecast.
 
-import ../taf { describe }
+import ../taf { decode, describe }
 import ./evening { all_for, forecast, reports, start, storm, unread, warning }
-import ./feeds { airports, feed_of, forecast_in, offsets }
+import ./feeds { airports, feed_of, forecast_in, offsets, today }
 
 test "a storm prevails after an English word and a time" {
   (word, reason) = each(("TILL", "bad_section"), ("THRU", "unknown"))
@@ -81,4 +81,58 @@ test "a mere risk doesn't prevail, and a storm after it does" {
   decoded = forecast(" RISK OF TS {storm}=")
   expect decoded.hours == forecast(" {storm}=").hours
   expect reports(decoded) == all_for("bad_section", "47 52 55")
+}
+
+const letters = "RMKSA3"
+
+// What this text becomes with one byte lost, or with one of these bytes added or in place of one.
+fn slips_of(text: [u8], bytes: [u8]) -> List<List<u8>> {
+  var slips = List<List<u8>>()
+  for at in 0..=text.size {
+    (before, after) = (text[..at], text[min(at + 1, text.size)..])
+    slips.push(concat([before, after]))
+    for byte in bytes {
+      slips.push(concat([before, [byte], after]))
+      slips.push(concat([before, [byte], text[at..]]))
+    }
+  }
+
+  slips
+}
+
+test "a word starts a remark just if it's RMK with one slip, or run into its neighbor" {
+  near = slips_of("RMK", letters)
+  var words: List<Text> = [""]
+  for _ in 0..5 {
+    words = words.flat_map(word => letters.char_list().map(letter => "{word}{letter}"))
+    for word in words {
+      is_rmk = word.starts_with("RMK")
+        or word.ends_with("RMK")
+        or (near.has(copy word.bytes) and word is not "RM" | "RK" | "RAK" | "RMA")
+      is_remark = forecast(" {word} {storm}=").unread.any(group => group.reason is :remark)
+      expect (word, is_remark) == (word, is_rmk)
+    }
+  }
+}
+
+test "no wrong letter in weather or a distance costs the section after it" {
+  group = each("RASN", "RADZ", "RAPL", "RAGR", "SHRA", "-RASN", "3SM", "P6SM", "1/2SM")
+  expected = forecast(" {storm}=").hours[2..]
+  for garbled in slips_of(group, "ABCDEFGHIJKLMNOPQRSTUVWXYZ") {
+    word = garbled.utf8_lossy()
+    expect (word, forecast(" {word} {storm}=").hours[2..] == expected) == (word, true)
+  }
+}
+
+test "nothing that's said to be a risk changes an hour" {
+  section = each("", "BECMG 0718/0719 18015KT", "TEMPO 0718/0720 RA", "FM071900 CAVOK")
+  note = "RISK {each("", "OF")} {each("TS", "0800 FG", "30045KT", "BKN002", "SN 0719/0721")}"
+  expect forecast(" {section} {note} {storm}=").hours == forecast(" {section} {storm}=").hours
+  expect unread(" {section} {note} {storm}=") == all_for("bad_section", note)
+}
+
+test "an English word is still read as the airport in a bulletin's first header" {
+  word = each(english)
+  issued = if word == "TILL" { "071700Z" } else { each("", "071700Z") }
+  expect decode("TAF {word} {issued} 0718/0722 CAVOK=", today).header.station == word
 }
