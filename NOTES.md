@@ -63,14 +63,16 @@ None.
 - A second wind in one section is taken for a lost marker, and the rest of that section is reported.
   So is a wind that has both a read and an unread group before it. By rule 12, a temperature counts
   as an unread group here, so the wind in 9999 TX12/0814Z 24010KT is reported.
-- WND, QNH, Q, AFT, TIL, TILL, TL and BY start a note, and the rest of that section is reported.
+- WND, QNH, Q, AFT, TIL, TILL, TL, BY and RISK start a note, and the rest of that section is
+  reported. In a header, a RISK that's the first group or follows a label is an airport code.
 - Four digits straight after an unknown group that's made only of letters, as in QFE 0998, are
   reported as unknown too. The rest of that section is read as usual.
 - Of two other groups that give the same element and don't add up, as in 9999 CAVOK, the first holds
   and the second is reported. So is a ninth weather group or cloud layer, where the code allows
   three and four.
 - Everything from RMK, AMD, COR, LAST or METWATCH to the end of the forecast is a remark. RMK may
-  have a slip in it, but RM, RK, RAK and RMA could be a garbled RA, so they only start a note.
+  have one slip in it, or be run into its neighbor. But RM, RK, RAK and RMA could be a garbled RA, so
+  they only start a note. A word that's two slips from RMK, such as RASK or 3SMK, starts no remark.
 - An element that an opening or 'from' section leaves out is unknown. Weather is the exception: none
   named means none expected.
 - A change replaces a whole element, so one cloud layer replaces them all, and a wind with no gust

@@ -9,7 +9,7 @@ import ./header {
   Header, Problem, gives_valid_period, has_plain_header, is_header_of, is_next_forecast,
   plain_station_at, read_header, starts_forecast,
 }
-import ./sections { Section, are_sections_of, read_sections, resembles }
+import ./sections { Section, are_sections_of, read_sections }
 import ./temperature {
   Temperature, are_temperatures_of, have_no_clash, read_temperatures, spells_temperature,
 }
@@ -123,9 +123,10 @@ fn starts_remarks(words: [[u8]], at: Size) -> Bool {
     "R" | "RM" => at + 1 < words.size and words[at + 1] == "K"
     // These are as likely to be a garbled RA, so they end only their own section.
     "RK" | "RAK" | "RMA" => false
-    word => word.starts_with("RMK")
-      or word.ends_with("RMK")
-      or (word.size <= 4 and resembles(word, "RMK"))
+    // A remark costs the rest of the forecast, so RMK may have just one slip. RASK has two.
+    "MK" | [_, 'M', 'K'] | ['R', _, 'K'] | ['R', 'M', _] => true
+    ['R', _, 'M', 'K'] | ['R', 'M', _, 'K'] => true
+    word => word.starts_with("RMK") or word.ends_with("RMK")
   }
 }
 

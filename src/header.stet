@@ -147,8 +147,13 @@ fn find_valid_period(words: [[u8]]) -> Size? {
   claim if result is some(at) { at < words.size }
 
   at = try words.find_where(word => looks_like_period(word) or word is "NIL" | "=")
+  if words[at] == "=" { return none }
+
+  // RISK starts a note, but not in the place where a header has its airport.
+  if words[..at] is ["RISK"] | [.., "TAF" | "AMD" | "COR" | "RTD", "RISK"] { return at }
+
   belongs_to_section = at > 0 and is_marker(words[at - 1]) and not could_be_time(words[at - 1])
-  if words[at] == "=" or belongs_to_section { none } else { at }
+  if belongs_to_section { none } else { at }
 }
 
 // Whether the code at `at` is the one in a feed's heading, such as FTUS41 KOKX 311700.

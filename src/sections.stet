@@ -209,6 +209,8 @@ fn starts_note(word: [u8]) -> Bool {
     "WND" => true
     // The pressure or the time that follows would read as a visibility.
     "QNH" | "Q" | "AFT" | "TIL" | "TILL" | "TL" | "BY" => true
+    // What's only a risk would otherwise prevail.
+    "RISK" => true
     // These may be a garbled RMK.
     "RM" | "RK" | "RAK" | "RMA" => true
     else => false
@@ -232,8 +234,8 @@ fn is_change_keyword(word: [u8]) -> Bool {
     or resembles(word, "INTER")
 }
 
-// Whether the word is this keyword, or what one slip could have made of it.
-pub fn resembles(word: [u8], keyword: [u8]) -> Bool {
+// Whether the word is this keyword with anything in place of one character, or is a piece of it.
+fn resembles(word: [u8], keyword: [u8]) -> Bool {
   claim result == is_slip_of(word, keyword)
 
   for at in 0..keyword.size {

@@ -197,13 +197,13 @@ pub spec fn is_marker_piece(word: [u8]) -> Bool {
     or is_slip_of(word, "INTER")
     or is_slip_of(word, "BECMG")
     or word is "FM" | "F" | "WND" | "RM" | "RK" | "RAK" | "RMA"
-    or word is "QNH" | "Q" | "AFT" | "TIL" | "TILL" | "TL" | "BY"
+    or word is "QNH" | "Q" | "AFT" | "TIL" | "TILL" | "TL" | "BY" | "RISK"
     or (word.starts_with("FM") and any c in word { '0' <= c <= '9' })
     or (ends_in_time and (word.size <= 8 or word[word.size - 7] == 'M'))
 }
 
 // Whether the word is the keyword with anything in place of one letter, or is a piece of it.
-pub spec fn is_slip_of(word: [u8], keyword: [u8]) -> Bool {
+spec fn is_slip_of(word: [u8], keyword: [u8]) -> Bool {
   (word.size >= 2 and keyword.starts_with(word))
     or (word.size >= 3 and keyword.ends_with(word))
     or any at in 0..keyword.size { differs_only_at(word, keyword, at) }
