@@ -1,7 +1,9 @@
 # Notes
 
 ## Open questions
-None.
+- **Is a code a stray word if it has a TAF of its own?** `TAF EGLC TAF LTAF 071700Z 0718/0722` could
+  be one header with a second TAF and a stray word, or one that's cut short before a sound one. By
+  rule 10, it's two, and LTAF has its forecast. So `TAF KBLV TAF AUTO 0718/0722` is AUTO's.
 
 ## Rules that must always hold
 1. The timeline has every hour of the valid period exactly once, in order, and no other hour.
@@ -25,6 +27,12 @@ None.
   it, which is one byte that's lost, changed or added.
 - The office in a heading such as FTUS41 KOKX 311700 isn't taken for the airport. A header with no
   TAF in it is refused if a wind or cloud group comes before it.
+- After TAF, any labels and a code, a header may have one stray word among the labels and the single
+  issue time before its period or NIL. That time may be missing or garbled, as in any header. A stray
+  word is AUTO, or a label with one letter or digit added, even a real code such as LTAF.
+- A stray word isn't the airport, starts no forecast, and doesn't make this one amended or corrected.
+  A forecast reports it as unknown, and a NIL or CNL names the real airport. In any other header, such
+  as KBLV TAFF 0718/0722, the last code is the airport.
 - `decode` reads only the first airport's forecast. The groups of the others are reported as unread,
   unless the first is NIL, CNL or refused. `decode_feed` reads them all.
 - The next forecast is known by TAF, or by an airport code and a time that ends in Z. It's also

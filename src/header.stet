@@ -66,22 +66,20 @@ pub fn read_header(words: [[u8]], arrival: Date, edit verdicts: Verdicts) -> (He
   // A feed's own heading may come first, and may look like an airport and a time. So the header is
   // found by its valid period, and read backward from there.
   period_at = find_valid_period(words) else fail :no_valid_period
-  issue_end = labels_start(words[..period_at])
-  issue_start = time_start(words[..issue_end])
+  stray_at = find_stray_word(words[..period_at])
+  layout = lay_out(words[..period_at], stray_at)
 
   // A plain header has just its issue time between its airport and its period.
   prove if has_plain_header(words, arrival) { period_at == plain_station_at(words) + 2 }
-  prove if has_plain_header(words, arrival) {
-    issue_end == period_at and issue_start == period_at - 1
-  }
+  prove if has_plain_header(words, arrival) { stray_at is none }
+  prove if has_plain_header(words, arrival) { layout?.station_at == period_at - 2 }
 
-  station_at = Size.of(labels_start(words[..issue_start]) - 1) else fail :no_station
+  Layout { start, station_at, issue_start, issue_end } = layout else fail :no_station
   station = parse_station(words[station_at]) else fail :no_station
   if is_issuing_office(words, station_at) { fail :no_station }
-  start = labels_start(words[..station_at])
 
   // If the real valid period was garbled, this one may be a remark's, as in NOT SKED 0100/0103.
-  is_labeled = words[start..period_at].any(word => word == "TAF")
+  is_labeled = has_taf(words[start..period_at])
   if not is_labeled and words[..start].any(is_wind_or_cloud) { fail :no_valid_period }
 
   var end = period_at + 1
@@ -96,9 +94,12 @@ pub fn read_header(words: [[u8]], arrival: Date, edit verdicts: Verdicts) -> (He
 
   verdicts.reject(0, start, :heading)
   verdicts.accept(start, end)
+  if stray_at is some(at) { verdicts.reject(at, at + 1, :unknown) }
 
   issued = read_issue_time(words[issue_start..issue_end], valid)
   if issued is none { verdicts.reject(issue_start, issue_end, :unknown) }
+  prove not verdicts.reported()[period_at]
+  prove every at in period_at + 1..end { words[at] is "AMD" | "COR" }
 
   header = Header {
     station,
@@ -110,6 +111,51 @@ pub fn read_header(words: [[u8]], arrival: Date, edit verdicts: Verdicts) -> (He
 
   if end < words.size and words[end] == "CNL" { fail :canceled(header) }
   (header, end)
+}
+
+// Where a header's first group, its airport and its issue time are.
+pub data Layout { start: Size, station_at: Size, issue_start: Size, issue_end: Size }
+  where start <= station_at < issue_start <= issue_end
+
+// Works backward through the groups before a valid period, passing over any stray word.
+fn lay_out(words: [[u8]], stray_at: Size? = none) -> Layout? {
+  claim if result is some(layout) {
+    Layout { start, station_at, issue_start, issue_end } = layout
+    are_labels_and_time(words, station_at + 1, issue_start, issue_end, words.size, stray_at)
+      and every at in start..station_at { is_label_word(words[at]) }
+  }
+
+  issue_end = labels_start(words, stray_at)
+  issue_start = time_start(words[..issue_end])
+  station_at = try Size.of(labels_start(words[..issue_start], stray_at) - 1)
+  Layout { start: labels_start(words[..station_at]), station_at, issue_start, issue_end }
+}
+
+// Finds a header's stray word, as in TAF EGLL CORR 071700Z, in the groups before its valid period.
+pub fn find_stray_word(words: [[u8]]) -> Size? {
+  claim if result is some(at) { is_stray_before(words, at, words.size) }
+
+  at = try words.find_last_where(could_be_stray)
+  Layout { start, station_at, .. } = try lay_out(words, at)
+  if at <= station_at or words[station_at + 1..at].any(could_be_stray) { return none }
+  if parse_station(words[station_at]) is none or not has_taf(words[start..station_at]) {
+    return none
+  }
+
+  // A code with a TAF of its own is a sound forecast's, which a header that's cut short mustn't
+  // hide.
+  has_own_taf = has_taf(words[labels_start(words[..at])..at])
+  if has_own_taf and parse_station(words[at]) is not none { none } else { at }
+}
+
+// Whether this is AUTO, or a label with one letter or digit added.
+pub fn could_be_stray(word: [u8]) -> Bool {
+  claim result == has_stray_shape(word)
+
+  [a, b, c, d] = word else return false
+  has_label =
+    is_label([b, c, d]) or is_label([a, c, d]) or is_label([a, b, d]) or is_label([a, b, c])
+  word == "AUTO" or (has_label and word.all(byte => byte.is_letter() or byte.is_digit()))
 }
 
 // Whether another forecast starts at `at`. Some feeds leave out the = before it.
@@ -174,6 +220,10 @@ pub fn is_wind_or_cloud(word: [u8]) -> Bool {
 }
 
 fn read_issue_time(groups: [[u8]], valid: Period) -> UnixTime? {
+  claim if result is some(issued) {
+    groups.size == 1 and spells_issue_time(groups[0], issued, valid)
+  }
+
   [group] = groups else return none
   Window.around(valid.start).read_time(group.strip_suffix("Z") else group)
 }
@@ -201,13 +251,18 @@ fn could_be_time(word: [u8]) -> Bool {
   (word.size >= 1 and word[0].is_digit()) or (word.size >= 6 and word[1].is_digit())
 }
 
-// Returns where the run of labels at the end of these groups starts.
-fn labels_start(words: [[u8]]) -> Size {
+// Returns where the run of labels at the end of these groups starts. A stray word counts as one.
+fn labels_start(words: [[u8]], stray_at: Size? = none) -> Size {
   claim result <= words.size
+  claim every at in result..words.size { is_label_word(words[at]) or stray_at == at }
+  claim result == 0 or not (is_label_word(words[result - 1]) or stray_at == result - 1)
 
-  last_other = words.find_last_where(word => not is_label(word)) else return 0
-  last_other + 1
+  var start = words.size
+  while start > 0 and (is_label(words[start - 1]) or stray_at == start - 1) { start -= 1 }
+  start
 }
+
+pub fn has_taf(words: [[u8]]) -> Bool { words.any(word => word == "TAF") }
 
 pub fn is_label(word: [u8]) -> Bool { word is "TAF" | "AMD" | "COR" | "RTD" }
 

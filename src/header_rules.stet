@@ -53,13 +53,17 @@ pub spec fn is_header_of(header: Header, words: [[u8]], end: Int, reported: [Boo
 }
 
 spec fn is_in_header(word: [u8], header: Header) -> Bool {
-  digits = if word.last() == 'Z' { word[..word.size - 1] } else { word }
   word is "TAF" | "RTD"
     or (word == "AMD" and header.is_amended)
     or (word == "COR" and header.is_corrected)
     or (is_station(word) and word == header.station.bytes)
-    or (header.issued is some(issued) and spells_minute(digits, issued, header.valid.start))
+    or (header.issued is some(issued) and spells_issue_time(word, issued, header.valid))
     or spells_period(word, header.valid, header.valid.start)
+}
+
+spec fn spells_issue_time(word: [u8], issued: Int, valid: Period) -> Bool {
+  digits = if word.last() == 'Z' { word[..word.size - 1] } else { word }
+  spells_minute(digits, issued, valid.start)
 }
 
 // A forecast is known by TAF, or by an airport code and a time that ends in Z. It's also known by a
@@ -85,11 +89,9 @@ pub spec fn is_english_word(word: [u8]) -> Bool {
 }
 
 // The time may be garbled, or in pieces.
-spec fn is_label_or_time(word: [u8]) -> Bool {
+pub spec fn is_label_or_time(word: [u8]) -> Bool {
   if has_period_shape(word) { return false }
-  word is "TAF" | "AMD" | "COR" | "RTD" | "Z"
-    or (word.size > 0 and '0' <= word[0] <= '9')
-    or (word.size > 5 and '0' <= word[1] <= '9')
+  is_label_word(word) or is_like_time(word) or word == "Z"
 }
 
 // A letter, and then three letters or digits.
@@ -97,3 +99,77 @@ pub spec fn is_station(word: [u8]) -> Bool {
   word.size == 4
     and every at, c in word { c is 'A'..='Z' | 'a'..='z' or (at > 0 and c is '0'..='9') }
 }
+
+// Whether this group is a stray word, which is between a header's code and its period or NIL.
+pub spec fn is_stray_word(words: [[u8]], at: Int) -> Bool {
+  any end in 0..words.size {
+    is_period_or_nil(words, end) and is_stray_before(words, at, end)
+  }
+}
+
+// The code has a TAF before it, and the other groups up to `end` are labels and one issue time.
+pub spec fn is_stray_before(words: [[u8]], at: Int, end: Int) -> Bool {
+  0 <= at < end <= words.size and has_stray_shape(words[at]) and any code_at in 0..at {
+    is_station(words[code_at])
+      and follows_taf(words, code_at)
+      and any issue_start in code_at + 1..=end {
+        any issue_end in issue_start..=end {
+          are_labels_and_time(words, code_at + 1, issue_start, issue_end, end, at)
+        }
+      }
+  }
+}
+
+// Whether a TAF is among the labels straight before this group.
+pub spec fn follows_taf(words: [[u8]], at: Int) -> Bool {
+  at <= words.size and any taf_at in 0..at {
+    words[taf_at] == "TAF" and every label in taf_at..at { is_label_word(words[label]) }
+  }
+}
+
+// AUTO, or a label with one letter or digit added.
+spec fn has_stray_shape(word: [u8]) -> Bool {
+  word == "AUTO"
+    or word.size == 4 and any at, c in word {
+      c is 'A'..='Z' | 'a'..='z' | '0'..='9' and is_label_word(word[..at] + word[at + 1..])
+    }
+}
+
+// Whether the groups from `start` up to `end` are labels, apart from any issue time and stray word.
+pub spec fn are_labels_and_time(
+  words: [[u8]],
+  start: Int,
+  issue_start: Int,
+  issue_end: Int,
+  end: Int,
+  stray_at: Int?,
+) -> Bool {
+  0 <= start <= issue_start <= issue_end <= end <= words.size
+    and is_issue_time(words[issue_start..issue_end])
+    and every at in start..end {
+      is_label_word(words[at]) or issue_start <= at < issue_end or stray_at == at
+    }
+}
+
+// It may be missing, garbled or split in two.
+spec fn is_issue_time(groups: [[u8]]) -> Bool {
+  match groups {
+    [] => true
+    [whole] => is_like_time(whole)
+    [first, rest] => first.size > 0
+      and every c in first { '0' <= c <= '9' }
+      and (is_like_time(rest) or rest == "Z")
+      and first.size + rest.size <= 7
+    else => false
+  }
+}
+
+spec fn is_like_time(word: [u8]) -> Bool {
+  (word.size > 0 and '0' <= word[0] <= '9') or (word.size > 5 and '0' <= word[1] <= '9')
+}
+
+pub spec fn is_period_or_nil(words: [[u8]], at: Int) -> Bool {
+  words.get(at) is some(word) and (word == "NIL" or has_period_shape(word))
+}
+
+pub spec fn is_label_word(word: [u8]) -> Bool { word is "TAF" | "AMD" | "COR" | "RTD" }

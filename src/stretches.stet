@@ -6,8 +6,10 @@ import ./calendar { has_period_shape, looks_like_period }
 import ./conditions { Elements }
 import ./groups { split, words_of }
 import ./header {
-  could_end_time, follows_product, is_english, is_english_word, is_issuing_office, is_label,
-  is_next_forecast, is_station, is_wind_or_cloud, parse_station, starts_forecast,
+  could_be_stray, could_end_time, find_stray_word, follows_product, follows_taf, has_taf,
+  is_english, is_english_word, is_issuing_office, is_label, is_label_or_time, is_label_word,
+  is_next_forecast, is_period_or_nil, is_station, is_stray_word, is_wind_or_cloud, parse_station,
+  starts_forecast,
 }
 
 // The bytes from `start` up to `end`.
@@ -111,7 +113,7 @@ fn is_forecast_code(words: [[u8]], at: Size) -> Bool {
 }
 
 // Steps over the code at `code_at`, if there is one. If labels and times lead from it to a period
-// or NIL, it steps over those too, since a TAF among them doesn't start another forecast.
+// or NIL, it steps over those too, since a TAF or a stray word among them starts no forecast.
 fn times_end(words: [[u8]], code_at: Size) -> Size {
   claim if code_at < words.size and is_station(words[code_at]) {
     code_at < result <= words.size
@@ -121,17 +123,39 @@ fn times_end(words: [[u8]], code_at: Size) -> Size {
 
   // It steps over no other forecast's code, or the labels before one.
   claim if result > code_at + 1 {
-    is_period_or_nil(words, result)
-      and every at in code_at + 1..=result { not is_station(words[at]) }
+    is_period_or_nil(words, result) and every at in code_at + 1..=result {
+      not is_station(words[at]) or (is_stray_word(words, at) and not follows_taf(words, at))
+    }
   }
 
   if not is_code(words, code_at) { return code_at }
-  for at in code_at + 1..words.size {
-    if looks_like_period(words[at]) or words[at] == "NIL" { return at }
-    if not is_label(words[at]) and not could_end_time(words[at]) { break }
+  at = labels_and_times_end(words, code_at + 1)
+  if ends_header(words, at) { return at }
+  if at < words.size and could_be_stray(words[at]) {
+    end = labels_and_times_end(words, at + 1)
+    if ends_header(words, end) and find_stray_word(words[..end]) == at { return end }
   }
 
   code_at + 1
+}
+
+// Returns where the run of labels and times from `start` ends. A period isn't one of those.
+fn labels_and_times_end(words: [[u8]], start: Size) -> Size {
+  require start <= words.size
+  claim start <= result <= words.size
+  claim every at in start..result { is_label_or_time(words[at]) }
+  claim result == words.size or not is_label_or_time(words[result])
+
+  for at in start..words.size {
+    word = words[at]
+    if looks_like_period(word) or not (is_label(word) or could_end_time(word)) { return at }
+  }
+
+  words.size
+}
+
+fn ends_header(words: [[u8]], at: Size) -> Bool {
+  words.get(at) is some(word) and (looks_like_period(word) or word == "NIL")
 }
 
 // Returns where the run of labels from `start` ends.
@@ -149,5 +173,3 @@ fn labels_end(words: [[u8]], start: Size) -> Size {
 fn is_code(words: [[u8]], at: Size) -> Bool {
   at < words.size and parse_station(words[at]) is not none
 }
-
-fn has_taf(words: [[u8]]) -> Bool { words.any(word => word == "TAF") }

@@ -19,7 +19,8 @@ spec fn is_later_forecast(words: [[u8]], start: Int, code_at: Int) -> Bool {
     and not is_label_word(words[start - 1])
     and every at in start..code_at { is_label_word(words[at]) }
     and is_station(words[code_at])
-    and (any at in start..code_at { words[at] == "TAF" } or is_known_by_code(words, code_at))
+    and (any at in start..code_at { words[at] == "TAF" }
+      or (is_known_by_code(words, code_at) and not is_stray_word(words, code_at)))
     and any earlier in 0..start { is_sign_of_forecast(words[earlier]) }
 }
 
@@ -36,9 +37,3 @@ spec fn is_sign_of_forecast(word: [u8]) -> Bool {
     or has_period_shape(word)
     or (Elements.parse(word) is some(named) and (named.wind is not none or named.sky is not none))
 }
-
-spec fn is_period_or_nil(words: [[u8]], at: Int) -> Bool {
-  words.get(at) is some(word) and (word == "NIL" or has_period_shape(word))
-}
-
-spec fn is_label_word(word: [u8]) -> Bool { word is "TAF" | "AMD" | "COR" | "RTD" }

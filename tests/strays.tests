@@ -89,7 +89,7 @@ test "in any other header, the last code is the airport" {
     ("TAF EGLL 0717", "AUTO", "00Z"),
     ("TAF EGLL XYZ", "AUTO", ""),
     ("TAF EGL", "AUTO", ""),
-    ("TAF EGLL", "CROR", "071700Z"),
+    ("TAF EGLL", "CRRO", "071700Z"),
     ("TAF CORR", "EGLL", "071700Z"),
   )
   text = "{before} {code} {after} 0718/0722 24010KT="
