@@ -2,7 +2,8 @@
 
 import ../taf { Arrival, DatedBulletin, Entry, Feed, Forecast, Outcome, decode, decode_feed }
 import ../src/groups { Unread }
-import ./feeds { airports, feed_of, forecast_in, original, today }
+import ./evening { start, storm, warning }
+import ./feeds { airports, feed_of, forecast_in, offsets, original, today }
 import ./slips { slips_between }
 
 fn places(feed: Feed) -> List<(Int, Int, Int)> {
@@ -90,4 +91,23 @@ test "no slip in one forecast hides or changes a sound one after it" {
     expect forecast_in(entries[entries.size - 1])
       == Forecast { ..expected, unread: if is_heading { heading } else { [] } }
   }
+}
+
+test "a short or garbled header doesn't vanish behind a NIL" {
+  text = "TAF EGLC 071700Z NIL= EGLL 0718/0720 CAVOK= AMD EGKK NIL="
+    + " VAPO 071700 0718/0720 24010KT CAVOK= TAFXEGSS 071700Z 0718/0722 24010KT 9999="
+  feed = feed_of([text])
+  expect offsets(feed) == [0, 22, 44, 58, 95]
+  expect feed.entries[0].outcome == :problem(:missing("EGLC"))
+  expect forecast_in(feed.entries[1]).header.station == "EGLL"
+  expect feed.entries[2].outcome == :problem(:missing("EGKK"))
+  expect forecast_in(feed.entries[3]).header.station == "VAPO"
+  expect feed.entries[4].outcome == :problem(:no_station)
+  expect airports(feed) == [("EGLL", 2), ("VAPO", 2)]
+}
+
+test "a garbled marker after an early end mark starts no entry" {
+  feed = feed_of(["{start}= TMPO 0719/0721 RA {storm}="])
+  expect offsets(feed) == [0]
+  expect forecast_in(feed.entries[0]).summary.ends_with(warning)
 }
