@@ -47,12 +47,17 @@ spec fn is_body_of(
 spec fn ends_body(words: [[u8]], at: Int) -> Bool {
   opaque
   word = words.get(at) else return false
-  word is "=" | "AMD" | "COR" | "LAST" | "METWATCH"
+  word == "=" or is_remark_start(words, at) or is_next_forecast(words, at)
+}
+
+pub spec fn is_remark_start(words: [[u8]], at: Int) -> Bool {
+  opaque
+  word = words.get(at) else return false
+  word is "AMD" | "COR" | "LAST" | "METWATCH"
     or word.starts_with("RMK")
     or word.ends_with("RMK")
     or (is_one_slip_from(word, "RMK") and word is not "RM" | "RK" | "RAK" | "RMA")
     or (word is "R" | "RM" and words.get(at + 1) is some("K"))
-    or is_next_forecast(words, at)
 }
 
 // Whether the word is the keyword with one byte lost, changed or added.

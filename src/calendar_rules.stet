@@ -54,7 +54,7 @@ spec fn spells_time(text: [u8], at: Int, first_day: Int) -> Bool {
     and Date.from_day_number(date).day == number_at(text, 0)
 }
 
-spec fn is_stamp(text: [u8]) -> Bool {
+pub spec fn is_stamp(text: [u8]) -> Bool {
   (text.size == 4 or text.size == 6)
     and every c in text { '0' <= c <= '9' }
     and number_at(text, 4) < 60
@@ -62,6 +62,6 @@ spec fn is_stamp(text: [u8]) -> Bool {
 }
 
 // The two digits at this position, or 0 past the end of the text.
-spec fn number_at(text: [u8], at: Int) -> Int {
+pub spec fn number_at(text: [u8], at: Int) -> Int {
   if 0 <= at < text.size - 1 { (Int(text[at]) - 48) * 10 + Int(text[at + 1]) - 48 } else { 0 }
 }

@@ -2,15 +2,17 @@
 
 part stretches_rules
 
-import ./calendar { has_period_shape, looks_like_period }
+import ./bulletin { is_remark_start }
+import ./calendar { has_period_shape, is_stamp, looks_like_period, number_at }
 import ./conditions { Elements }
 import ./groups { split, words_of }
 import ./header {
-  could_be_stray, could_end_time, find_stray_word, follows_product, follows_taf, has_taf,
-  is_english, is_english_word, is_issuing_office, is_label, is_label_or_time, is_label_word,
-  is_next_forecast, is_period_or_nil, is_station, is_stray_word, is_wind_or_cloud, parse_station,
-  starts_forecast,
+  are_labels_and_time, could_be_stray, could_end_time, find_stray_word, follows_product,
+  follows_taf, has_taf, is_english, is_english_word, is_issuing_office, is_label, is_label_or_time,
+  is_label_word, is_next_forecast, is_period_or_nil, is_station, is_stray_word, is_wind_or_cloud,
+  parse_station, starts_forecast,
 }
+import ./sections { is_marker_piece }
 
 // The bytes from `start` up to `end`.
 pub data Stretch { start: Size, end: Size } where start <= end

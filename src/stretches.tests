@@ -80,7 +80,13 @@ test "a section, a remark or an early end mark starts no stretch" {
 
 // Generated bytes never meet the condition of the claim on `cut`, so this shows that real ones do.
 test "a bulletin must be cut where a forecast follows a NIL" {
-  text = "EGLC NIL= " + each(heathrow, "EGSS NIL=", "AMD EGKK 071700Z 0718/0720 CAVOK")
+  text = "EGLC NIL= " + each(
+    heathrow,
+    "EGSS NIL=",
+    "AMD EGKK 071700Z 0718/0720 CAVOK",
+    "VAPO 0718/0720 CAVOK",
+    "COR EG?S 071700Z NIL",
+  )
   for offset in 0..text.size {
     claim must_cut_at(text, offset) == (offset == 10)
   }

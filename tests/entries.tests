@@ -4,7 +4,7 @@ import ../taf { Arrival, DatedBulletin, Entry, Feed, Forecast, Outcome, decode, 
 import ../src/groups { Unread }
 import ./evening { start, storm, warning }
 import ./feeds { airports, feed_of, forecast_in, offsets, original, today }
-import ./slips { slips_between }
+import ./slips { garblings, slips_between }
 
 fn places(feed: Feed) -> List<(Int, Int, Int)> {
   feed.entries.map(entry => (entry.bulletin, entry.offset, entry.size))
@@ -110,4 +110,69 @@ test "a garbled marker after an early end mark starts no entry" {
   feed = feed_of(["{start}= TMPO 0719/0721 RA {storm}="])
   expect offsets(feed) == [0]
   expect forecast_in(feed.entries[0]).summary.ends_with(warning)
+}
+
+// A forecast, a NIL, a cancellation, a refused forecast and one that's past reading.
+const firsts: [Str; 5] = [
+  original,
+  "TAF EGLC 071700Z NIL= ",
+  "EGLC 0718/0722 CNL =\r\n",
+  "TAF EGLC 071700Z 0718/1822 CAVOK RMK FG=",
+  "???=",
+]
+
+test "any header that's read by itself has its own entry after an end mark" {
+  (lead, code) = (each("", "AMD", "COR RTD", "TAF"), each("EGKK", "K1G4", "VAPO", "FMEE", "ltaf"))
+  (before, after) = each(("", ""), ("COR", ""), ("", "AMD TAF"))
+  issued = each("", "071700Z", "071700", "?71700Z", "0717 00Z")
+  for end in ["0718/0720", "0718/0720 CAVOK", "NIL", "0718/0720 CNL", "0720/0718 CAVOK"] {
+    second = "{lead} {code} {before} {issued} {after} {end}="
+    for first in firsts {
+      text = first + second.trim_start()
+      feed = feed_of([text])
+      expect offsets(feed) == [0, first.size]
+      expect feed.entries[1].outcome == decoded_alone(text, feed.entries[1])
+      expect feed.entries[1].outcome is not :problem(:no_station | :no_valid_period)
+    }
+  }
+}
+
+test "so has one whose code is garbled, just if its issue time is sound and ends in Z" {
+  (lead, code) = (each("", "AMD "), each("TAFXEGSS", "EGS", "EGSSX", "EG?S", "3GSS", "ÉGSS"))
+  (before, after) = each(("", ""), ("COR", ""), ("", "RTD"))
+  (first, end) = (each(firsts), each("0718/0722 24010KT", "NIL"))
+  for issued in [
+    "071700Z", "", "071700", "07I700Z", "0717 00Z", "077700Z", "471700Z", "1 071700Z",
+  ] {
+    feed = feed_of(["{first}{lead}{code} {before} {issued} {after} {end}="])
+    if issued == "071700Z" {
+      expect offsets(feed) == [0, first.size]
+      expect feed.entries[1].outcome == :problem(:no_station)
+    } else {
+      expect offsets(feed) == [0]
+    }
+  }
+}
+
+expect offsets(feed_of(["EGLC NIL= K?LV TAF 071700Z 0718/0722 CAVOK="])) == [0, 10]
+
+test "no marker, note or remark starts an entry that way" {
+  var words = ["TEMPO", "INTER", "BECMG", "PROB30", "RMK"].flat_map(word => garblings(word))
+  for word in "FM072000 FM07 0719/0721 WND TIL AMD COR METWATCH =".words() {
+    words.push(copy word.bytes)
+  }
+
+  for word in words.filter(word => word.all(byte => byte > ' ')) {
+    // Without the RTD, TMPO 071900Z would be a next forecast, whether or not an = came before it.
+    for rest in [" 0719/0721 RA", " 071900 0719/0721 RA", " RTD 071900Z 0719/0721 RA"] {
+      text = concat([original, word, rest])
+      expect offsets(decode_feed([DatedBulletin { text, arrival: today }])) == [0]
+    }
+  }
+}
+
+test "nor does a header that has anything else before its code or its period" {
+  second =
+    each("NNNN EGKK", "XYZ AMD EGKK", "EGKK XYZ", "EGKK AUTO", "SHRA 24010KT 4000", "071700Z")
+  expect offsets(feed_of(["{each(firsts)} {second} 0718/0720 CAVOK="])) == [0]
 }
