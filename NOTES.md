@@ -38,7 +38,7 @@
 - The next forecast is known by TAF, or by an airport code and a time that ends in Z. It's also
   known by a code, any labels and time, a period and a wind, unless the code could be weather or a
   marker, as VAPO could. With none of those, its sections are taken for the first airport's, though
-  after an = they only add the warning below.
+  after an = they only add the warning below. A feed knows more headers after an =.
 - TILL, THRU, FROM, NEXT, LAST and RISK never start a next forecast, even after an =. A TAF before
   one still does.
 - Groups after the first = aren't read, and are reported as coming after the end. If a marker that
@@ -124,10 +124,16 @@
   cloud group. Otherwise it's a stretch of its own, so that it can't hide that forecast.
 - A next forecast is known as above, and also by a code and NIL straight after an =. Its stretch
   starts at the labels (TAF, AMD, COR or RTD) before its code, or at its code if there are none.
-- A header with no TAF, no time in Z and no wind, such as EGLL 0718/0722 CAVOK, starts no stretch,
-  even after an =. After a forecast, its groups are reported. After a NIL or another problem,
-  they're just part of that entry's stretch.
-- An AMD or COR between two forecasts, with no = after it, is the second's, even if it was meant as
+- Each of these also starts a stretch straight after an =, whatever is before that:
+  - any labels, a code, any labels and issue time, and then a period or NIL. The code may look like
+    weather, as VAPO does, and the time may be missing or garbled;
+  - the same with one garbled group in place of the code, if its issue time is sound and ends in Z.
+    A sound one has a day from 1 to 31, and a real hour and minute.
+- A marker, even a garbled one, or a word that starts a note or remark, starts no stretch that way.
+- Anywhere else, a header with no TAF, no time in Z and no wind, such as EGLL 0718/0722 CAVOK, starts
+  no stretch. After a forecast, it's read or reported with that one's groups. After a NIL or another
+  problem, it's just part of that entry's stretch.
+ forecasts, with no = after it, is the second's, even if it was meant as
   the last word of a remark.
 - A TAF between a code and its valid period or NIL, as in KBLV TAF 0718/0824, starts no second
   stretch. That header starts at its code if it's known without the TAF, or follows an =.

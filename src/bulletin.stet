@@ -115,8 +115,9 @@ fn find_body_end(words: [[u8]], start: Size) -> Size {
 
 // Remarks have to be set aside, since a time in one, as in AMD NOT SKED AFT 0200, would read as a
 // visibility.
-fn starts_remarks(words: [[u8]], at: Size) -> Bool {
+pub fn starts_remarks(words: [[u8]], at: Size) -> Bool {
   require at < words.size
+  claim result == is_remark_start(words, at)
 
   match words[at] {
     "AMD" | "COR" | "LAST" | "METWATCH" => true

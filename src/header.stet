@@ -118,7 +118,7 @@ pub data Layout { start: Size, station_at: Size, issue_start: Size, issue_end: S
   where start <= station_at < issue_start <= issue_end
 
 // Works backward through the groups before a valid period, passing over any stray word.
-fn lay_out(words: [[u8]], stray_at: Size? = none) -> Layout? {
+pub fn lay_out(words: [[u8]], stray_at: Size? = none) -> Layout? {
   claim if result is some(layout) {
     Layout { start, station_at, issue_start, issue_end } = layout
     are_labels_and_time(words, station_at + 1, issue_start, issue_end, words.size, stray_at)

@@ -2,17 +2,17 @@
 
 part stretches_rules
 
-import ./bulletin { is_remark_start }
-import ./calendar { has_period_shape, is_stamp, looks_like_period, number_at }
+import ./bulletin { is_remark_start, starts_remarks }
+import ./calendar { Stamp, has_period_shape, is_stamp, looks_like_period, number_at }
 import ./conditions { Elements }
 import ./groups { split, words_of }
 import ./header {
-  are_labels_and_time, could_be_stray, could_end_time, find_stray_word, follows_product,
+  Layout, are_labels_and_time, could_be_stray, could_end_time, find_stray_word, follows_product,
   follows_taf, has_taf, is_english, is_english_word, is_issuing_office, is_label, is_label_or_time,
   is_label_word, is_next_forecast, is_period_or_nil, is_station, is_stray_word, is_wind_or_cloud,
-  parse_station, starts_forecast,
+  lay_out, parse_station, starts_forecast,
 }
-import ./sections { is_marker_piece }
+import ./sections { is_marker, is_marker_piece }
 
 // The bytes from `start` up to `end`.
 pub data Stretch { start: Size, end: Size } where start <= end
@@ -77,7 +77,15 @@ fn find_later_forecasts(words: [[u8]]) -> List<Size> {
     }
 
     code_at = labels_end(words, at)
-    if has_taf(words[at..code_at]) or is_forecast_code(words, code_at) {
+    prove none_starts_in(words, at + 1, code_at + 1)
+    prove every code in at..words.size {
+      if is_later_forecast(words, at, code) { code == code_at }
+    }
+
+    if words.get(at - 1) is some("=") and find_header_end(words, code_at) is some(end) {
+      starts.push(at)
+      at = end
+    } else if has_taf(words[at..code_at]) or is_forecast_code(words, code_at) {
       if not is_in_heading { starts.push(at) }
 
       // A heading's office passes for a forecast if its time has a Z.
@@ -98,6 +106,39 @@ fn ends_heading(word: [u8]) -> Bool {
   claim (result or word == "TAF") == is_sign_of_forecast(word)
 
   word is "=" | "NIL" | "CNL" or looks_like_period(word) or is_wind_or_cloud(word)
+}
+
+// After an =, a header is known by its shape alone. Returns the index of its period or NIL, if the
+// group at `code_at` is its code, or could be a garbled one.
+fn find_header_end(words: [[u8]], code_at: Size) -> Size? {
+  claim if words.get(code_at) is some(code) and not is_label_word(code) {
+    (result is not none) == could_lead_header(words, code_at)
+  }
+
+  claim if result is some(end) {
+    code_at < end and is_period_or_nil(words, end) and none_starts_in(words, code_at + 1, end)
+  }
+
+  code = try words.get(code_at)
+
+  // These show that the = came early, and that the same forecast goes on.
+  if code == "=" or is_marker(code) or is_english(code) or starts_remarks(words, code_at) {
+    return none
+  }
+
+  end = labels_and_times_end(words, code_at + 1)
+  if not ends_header(words, end) { return none }
+  Layout { station_at, issue_start, issue_end, .. } = try lay_out(words[..end])
+  has_sound_time = words[issue_start..issue_end] is [issued] and is_sound_time(issued)
+  if station_at == code_at and (is_code(words, code_at) or has_sound_time) { end } else { none }
+}
+
+// Whether this is a day, an hour and a minute that could be real, and a Z.
+fn is_sound_time(word: [u8]) -> Bool {
+  claim result == is_sound_with_z(word)
+
+  digits = word.strip_suffix("Z") else return false
+  digits.size == 6 and Stamp.parse(digits) is some(stamp) and 1 <= stamp.day <= 31
 }
 
 // Whether this is the airport code of a forecast, even with no TAF before it.
@@ -123,11 +164,8 @@ fn times_end(words: [[u8]], code_at: Size) -> Size {
     result == code_at
   }
 
-  // It steps over no other forecast's code, or the labels before one.
   claim if result > code_at + 1 {
-    is_period_or_nil(words, result) and every at in code_at + 1..=result {
-      not is_station(words[at]) or (is_stray_word(words, at) and not follows_taf(words, at))
-    }
+    is_period_or_nil(words, result) and none_starts_in(words, code_at + 1, result)
   }
 
   if not is_code(words, code_at) { return code_at }
@@ -135,7 +173,12 @@ fn times_end(words: [[u8]], code_at: Size) -> Size {
   if ends_header(words, at) { return at }
   if at < words.size and could_be_stray(words[at]) {
     end = labels_and_times_end(words, at + 1)
-    if ends_header(words, end) and find_stray_word(words[..end]) == at { return end }
+    if ends_header(words, end) and find_stray_word(words[..end]) == at {
+      prove is_stray_word(words, at) and not follows_taf(words, at)
+      prove every other in code_at..end { words[other] != "=" }
+      prove every other in code_at + 1..=end { other == at or not is_station(words[other]) }
+      return end
+    }
   }
 
   code_at + 1

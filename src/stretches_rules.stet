@@ -22,6 +22,12 @@ spec fn is_later_forecast(words: [[u8]], start: Int, code_at: Int) -> Bool {
       or (words[start - 1] == "=" and could_lead_header(words, code_at)))
 }
 
+spec fn none_starts_in(words: [[u8]], first: Int, end: Int) -> Bool {
+  every start in first..end {
+    every code_at in start..words.size { not is_later_forecast(words, start, code_at) }
+  }
+}
+
 // Whether a forecast is known by these labels and this code, after the signs of an earlier one.
 spec fn is_known_after_another(words: [[u8]], start: Int, code_at: Int) -> Bool {
   0 <= start <= code_at < words.size
@@ -36,7 +42,8 @@ spec fn is_known_after_another(words: [[u8]], start: Int, code_at: Int) -> Bool 
 spec fn could_lead_header(words: [[u8]], at: Int) -> Bool {
   opaque
   word = words.get(at) else return false
-  not (word == "=" or is_marker_piece(word) or is_english_word(word) or is_remark_start(words, at))
+  if word == "=" or is_label_word(word) { return false }
+  not (is_marker_piece(word) or is_english_word(word) or is_remark_start(words, at))
     and any end in at + 1..words.size {
       is_period_or_nil(words, end)
         and every between in at + 1..end { not has_period_shape(words[between]) }
