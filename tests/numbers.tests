@@ -12,3 +12,47 @@ test "neither a correction's time nor a split wind prevails as a visibility" {
     == List.filled(4, "wind from the northwest at 30 knots, gusting to 45; visibility over 10 km")
   expect reports(decoded) == all_for("unknown", "31 68 73")
 }
+
+test "no time after a header's last label changes the forecast" {
+  header = "TAF EGLL 071830Z 0718/0722 {each("AMD", "COR", "amd cor")}"
+  body = each("", "30030G45KT 9999", "4000 RA", "CAVOK FM072000 0800 BECMG 0720/0721 1830")
+  expected = decode("{header} {body}=", today)
+  for hour in 0..24 {
+    decoded = decode("{header} {hour.zero_pad(2)}{(hour * 2).zero_pad(2)} {body}=", today)
+    expect decoded.header == expected.header and decoded.sections == expected.sections
+    expect reports(decoded) == "{header.size + 1}:unknown"
+  }
+}
+
+test "no piece of a wind that a space has split is read, in any section" {
+  marker = each("", "FM072000", "BECMG 0719/0720", "TEMPO 0719/0720", "PROB30 0719/0720")
+  (before, after) = ("EGLL 0718/0722 {marker}", each("", "4000 RA", "CAVOK"))
+  speed = each("05", "15", "105", "15G25", "70GP99") + each("KT", "MPS", "KMH")
+  expected = decode("{before} {after}=", today).sections
+  for direction in ["000", "010", "180", "360", "VRB"] {
+    wind = direction + speed
+    for cut in 1..wind.size {
+      pieces = "{wind.first_bytes(cut)} {wind.last_bytes(wind.size - cut)}"
+      decoded = decode("{before} {pieces} {after}=", today)
+      expect decoded.sections == expected
+      expect reports(decoded) == all_for("unknown", "{before.size + 1} {before.size + cut + 2}")
+    }
+  }
+}
+
+test "four digits that are neither are still a visibility" {
+  text = each(
+    "TAF COR EGLL 071830Z 0718/0722 1801",
+    "EGLL AMD 0718/0722 1801",
+    "EGLL 0718/0722 COR 24010KT 1801",
+    "EGLL 0718/0722 1801 {each("24010KT", "KT", "5", "5K", "555KT", "5G10KT", "RA 5KT", "= 5KT")}",
+  )
+  expect decode(text, today).sections[0].elements.visibility?.meters == 1801
+}
+
+expect reports(decode("EGLL 0718/0722 {each("4000", "9999")} 5KT", today)) == "20:unknown"
+
+test "such a number counts as any unread group does before a late wind" {
+  text = "EGLL 0718/0722 COR {each("1830", "XY7Z")} RA 24010KT="
+  expect reports(decode(text, today)) == "19:unknown 27:bad_section"
+}
