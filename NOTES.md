@@ -74,7 +74,9 @@
 - WND, QNH, Q, AFT, TIL, TILL, TL, BY and RISK start a note, and the rest of that section is
   reported. In a header, a RISK that's the first group or follows a label is an airport code.
 - Four digits straight after an unknown group that's made only of letters, as in QFE 0998, are
-  reported as unknown too. The rest of that section is read as usual.
+  reported as unknown too. So are four straight after an AMD or COR that ends the header, and four
+  that would make a wind if joined to the unreadable group after them, as in 1801 5KT. The rest of
+  that section is read as usual.
 - Of two other groups that give the same element and don't add up, as in 9999 CAVOK, the first holds
   and the second is reported. So is a ninth weather group or cloud layer, where the code allows
   three and four.

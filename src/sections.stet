@@ -8,6 +8,7 @@ import ./calendar {
 import ./conditions { Elements, Fact }
 import ./groups { Verdicts }
 import ./visibility { Visibility }
+import ./wind { Wind }
 
 pub type Kind =
   // The conditions that the forecast opens with.
@@ -86,6 +87,7 @@ pub fn read_sections(
 
     verdicts.accept(marker, first_element)
     elements = read_elements(words[..end], first_element, edit verdicts)
+    prove groups_in(words[..end], first_element, end) == groups_in(words, first_element, end)
     sections.push(Section { ..section, elements })
     spec places += [Place { marker, first: first_element, end }]
   }
@@ -97,20 +99,21 @@ pub fn read_sections(
 fn read_elements(words: [[u8]], start: Size, edit verdicts: Verdicts) -> Elements {
   require start <= words.size <= verdicts.size()
   proved require every at in start..words.size { verdicts.unknown()[at] }
+  spec groups = groups_in(words, start, words.size)
 
   claim verdicts.differ_only_in(old verdicts, start, words.size)
-  claim are_read_from(result, words[start..], verdicts.reported()[start..words.size])
+  claim are_read_from(result, groups, verdicts.reported()[start..words.size])
   claim are_strays_of(
-    words[start..],
+    groups,
     verdicts.reported()[start..words.size],
     verdicts.unknown()[start..words.size],
   )
 
-  spec groups = words[start..]
+  follows_label = words.get(start - 1) is some("AMD" | "COR")
   var elements = Elements {}, next = start, has_read = false, has_skipped = false
   while next < words.size {
-    invariant start <= next <= words.size and not ends_pair(groups, next - start)
-    invariant not is_number_after_word(groups, next - start)
+    invariant start <= next <= words.size and not ends_pair(groups.words, next - start)
+    invariant not is_number_after_word(groups.words, next - start)
     invariant verdicts.differ_only_in(old verdicts, start, next)
     invariant are_read_up_to(elements, groups, verdicts.reported()[start..words.size], next - start)
     invariant has_read == has_verdict(verdicts.reported()[start..words.size], next - start, false)
@@ -125,7 +128,7 @@ fn read_elements(words: [[u8]], start: Size, edit verdicts: Verdicts) -> Element
     }
 
     at = next
-    (named, size) = parse_element(words[at..])
+    (named, size) = parse_element(words[at..], follows_label and at == start)
     prove named_by(groups, at - start) == named and named_by(groups, at - start + size - 1) == named
     next = at + size
     more = named else {
@@ -153,12 +156,18 @@ fn read_elements(words: [[u8]], start: Size, edit verdicts: Verdicts) -> Element
 }
 
 // Returns what the first of these groups names, and how many of them that takes.
-fn parse_element(words: [[u8]]) -> (Elements?, Size) {
+fn parse_element(words: [[u8]], follows_label: Bool) -> (Elements?, Size) {
   require not words.is_empty()
   claim 1 <= result.1 <= words.size
 
   if words.size >= 2 and Visibility.parse_pair(words[0], words[1]) is some(visibility) {
     return (Elements { visibility }, 2)
+  }
+
+  // Four digits may be a correction's time, as in COR 1830, or part of a wind, as in 1801 5KT.
+  if is_four_digits(words[0])
+      and (follows_label or (words.size >= 2 and Wind.is_split(words[0], words[1]))) {
+    return (none, 1)
   }
 
   // The number after an unknown word may be a pressure or a time, as in QFE 0998 or AT 1900.
@@ -168,8 +177,10 @@ fn parse_element(words: [[u8]]) -> (Elements?, Size) {
 
 fn starts_with_word_and_number(words: [[u8]]) -> Bool {
   [word, number, ..] = words else return false
-  word.all(c => c.is_letter()) and number.size == 4 and is_digits(number)
+  word.all(c => c.is_letter()) and is_four_digits(number)
 }
+
+fn is_four_digits(word: [u8]) -> Bool { word.size == 4 and is_digits(word) }
 
 // Whether a note or a section starts here, even one that can't be read. A period that follows no
 // keyword, or has letters run into it, shows that the keyword was garbled.

@@ -7,6 +7,16 @@ part of sections
 // Where a section is written. Its marker runs up to `first`, and its other groups up to `end`.
 pub data Place { marker: Size, first: Size, end: Size }
 
+// A section's groups after its marker, and whether the header's AMD or COR comes straight before.
+spec data Groups { words: [[u8]], follow_label: Bool }
+
+spec fn groups_in(words: [[u8]], first: Int, end: Int) -> Groups {
+  Groups {
+    words: if 0 <= first <= end <= words.size { words[first..end] } else { [] },
+    follow_label: words.get(first - 1) is some("AMD" | "COR"),
+  }
+}
+
 // Whether these are the sections of the body that runs from `start` to the end of `words`.
 pub spec fn are_sections_of(
   sections: [Section],
@@ -56,7 +66,11 @@ spec fn fills(elements: Elements, place: Place, words: [[u8]], reported: [Bool])
     and every at in place.marker..place.first { not reported[at] }
     and every at in place.first..place.end { not starts_marker(words, at) }
     and (place.end == words.size or starts_marker(words, place.end))
-    and are_read_from(elements, words[place.first..place.end], reported[place.first..place.end])
+    and are_read_from(
+      elements,
+      groups_in(words, place.first, place.end),
+      reported[place.first..place.end],
+    )
 }
 
 // A group that's in no section is reported.
@@ -88,14 +102,14 @@ spec fn have_strays(
       first <= last <= words.size
         and last <= reported.size
         and last <= strays.size
-        and are_strays_of(words[first..last], reported[first..last], strays[first..last])
+        and are_strays_of(groups_in(words, first, last), reported[first..last], strays[first..last])
     }
 }
 
 // A section's strays are the groups that name no element, up to any wind that shows a lost marker.
-spec fn are_strays_of(groups: [[u8]], reported: [Bool], strays: [Bool]) -> Bool {
+spec fn are_strays_of(groups: Groups, reported: [Bool], strays: [Bool]) -> Bool {
   opaque
-  groups.size == reported.size == strays.size and every at, is_stray in strays {
+  groups.words.size == reported.size == strays.size and every at, is_stray in strays {
     is_stray
       == (named_by(groups, at) is none
         and every earlier in 0..at { not (reported[earlier] and is_wind(groups, earlier)) })
@@ -215,12 +229,12 @@ spec fn differs_only_at(word: [u8], keyword: [u8], at: Int) -> Bool {
 }
 
 // Whether these are the elements of a section with these groups.
-spec fn are_read_from(elements: Elements, groups: [[u8]], reported: [Bool]) -> Bool {
+spec fn are_read_from(elements: Elements, groups: Groups, reported: [Bool]) -> Bool {
   opaque
-  are_read_up_to(elements, groups, reported, groups.size)
+  are_read_up_to(elements, groups, reported, groups.words.size)
 }
 
-spec fn are_read_up_to(elements: Elements, groups: [[u8]], reported: [Bool], done: Int) -> Bool {
+spec fn are_read_up_to(elements: Elements, groups: Groups, reported: [Bool], done: Int) -> Bool {
   0 <= done <= reported.size
     // A group that wasn't understood is reported.
     and every at in 0..done { reported[at] or named_by(groups, at) is not none }
@@ -246,7 +260,7 @@ spec fn are_read_up_to(elements: Elements, groups: [[u8]], reported: [Bool], don
 }
 
 // Whether this is a wind that has both a read and an unread group before it in its section.
-spec fn shows_lost_marker(groups: [[u8]], reported: [Bool], at: Int) -> Bool {
+spec fn shows_lost_marker(groups: Groups, reported: [Bool], at: Int) -> Bool {
   is_wind(groups, at) and has_verdict(reported, at, true) and has_verdict(reported, at, false)
 }
 
@@ -256,26 +270,26 @@ spec fn has_verdict(reported: [Bool], count: Int, is_reported: Bool) -> Bool {
 }
 
 // What this group names, alone or as half of a distance such as 1 1/2SM.
-spec fn named_by(groups: [[u8]], at: Int) -> Elements? {
+spec fn named_by(groups: Groups, at: Int) -> Elements? {
   opaque
-  if not 0 <= at < groups.size or is_number_after_word(groups, at) { return none }
-  if at + 1 < groups.size
-      and Visibility.parse_pair(groups[at], groups[at + 1]) is some(visibility) {
+  words = groups.words
+  if not 0 <= at < words.size or is_other_number(groups, at) { return none }
+  if at + 1 < words.size and Visibility.parse_pair(words[at], words[at + 1]) is some(visibility) {
     return Elements { visibility }
   }
 
-  if at > 0 and Visibility.parse_pair(groups[at - 1], groups[at]) is some(visibility) {
+  if at > 0 and Visibility.parse_pair(words[at - 1], words[at]) is some(visibility) {
     return Elements { visibility }
   }
 
-  Elements.parse(groups[at])
+  Elements.parse(words[at])
 }
 
-spec fn group_says(groups: [[u8]], at: Int, fact: Fact) -> Bool {
+spec fn group_says(groups: Groups, at: Int, fact: Fact) -> Bool {
   named_by(groups, at) is some(named) and named.says(fact)
 }
 
-spec fn is_wind(groups: [[u8]], at: Int) -> Bool {
+spec fn is_wind(groups: Groups, at: Int) -> Bool {
   named_by(groups, at) is some(named) and named.wind is not none
 }
 
@@ -284,11 +298,23 @@ spec fn ends_pair(groups: [[u8]], at: Int) -> Bool {
   0 < at < groups.size and Visibility.parse_pair(groups[at - 1], groups[at]) is not none
 }
 
+// Whether this group is four digits that may be a time, a pressure or the start of a split wind.
+spec fn is_other_number(groups: Groups, at: Int) -> Bool {
+  word = groups.words.get(at) else return false
+  has_four_digits(word)
+    and ((at == 0 and groups.follow_label)
+      or is_number_after_word(groups.words, at)
+      or (groups.words.get(at + 1) is some(rest) and Wind.is_split(word, rest)))
+}
+
+spec fn has_four_digits(word: [u8]) -> Bool {
+  word.size == 4 and every c in word { '0' <= c <= '9' }
+}
+
 // Whether this group is four digits, straight after an unknown one that's made only of letters.
 spec fn is_number_after_word(groups: [[u8]], at: Int) -> Bool {
   0 < at < groups.size
-    and groups[at].size == 4
-    and every c in groups[at] { '0' <= c <= '9' }
+    and has_four_digits(groups[at])
     and every c in groups[at - 1] { c is 'A'..='Z' | 'a'..='z' }
     and Elements.parse(groups[at - 1]) is none
 }

@@ -40,6 +40,11 @@ pub fn Wind.parse(group: [u8]) -> Wind? {
   Wind { degrees, knots, gust_knots: top_knots, is_off_scale }
 }
 
+// Whether these are a wind with a stray space before one of its digits, as 1801 and 5KT are.
+pub fn Wind.is_split(first: [u8], rest: [u8]) -> Bool {
+  rest.first() is some('0'..='9') and Wind.parse(concat([first, rest])) is not none
+}
+
 fn parse_degrees(digits: [u8]) -> u16? { u16.of(try digits.parse_digits_max(10, 360)) }
 
 fn parse_knots(digits: [u8], unit: Unit) -> u16? {

@@ -140,7 +140,7 @@ test "a number after an unknown word changes nothing, in any section" {
 test "any other visibility is still read" {
   groups = each("RA 0800", "NSC SKC 0800", "QFE1 0800", "Q-E 0800", "QFE RA 0800", "QFE 1/2SM")
   expect forecast(" FM072000 {groups}").sections[1].elements.visibility is not none
-  expect decode("EGLL 0718/0722 {each("AMD", "COR")} 0800", arrival).unread.is_empty()
+  expect decode("EGLL {each("AMD", "COR")} 0718/0722 0800", arrival).unread.is_empty()
 }
 
 test "a valid period of over 36 hours is refused" {

@@ -14,9 +14,10 @@ test "neither a correction's time nor a split wind prevails as a visibility" {
 }
 
 test "no time after a header's last label changes the forecast" {
-  header = "TAF EGLL 071830Z 0718/0722 {each("AMD", "COR", "amd cor")}"
+  labels = each("AMD", "COR", "amd cor")
+  header = "TAF EGLL 071830Z 0718/0722 {labels}"
   body = each("", "30030G45KT 9999", "4000 RA", "CAVOK FM072000 0800 BECMG 0720/0721 1830")
-  expected = decode("{header} {body}=", today)
+  expected = decode("TAF {labels} EGLL 071830Z 0718/0722 {body}=", today)
   for hour in 0..24 {
     decoded = decode("{header} {hour.zero_pad(2)}{(hour * 2).zero_pad(2)} {body}=", today)
     expect decoded.header == expected.header and decoded.sections == expected.sections
@@ -24,18 +25,30 @@ test "no time after a header's last label changes the forecast" {
   }
 }
 
-test "no piece of a wind that a space has split is read, in any section" {
+test "no piece of a wind that a space has split is a visibility, in any section" {
   marker = each("", "FM072000", "BECMG 0719/0720", "TEMPO 0719/0720", "PROB30 0719/0720")
   (before, after) = ("EGLL 0718/0722 {marker}", each("", "4000 RA", "CAVOK"))
   speed = each("05", "15", "105", "15G25", "70GP99") + each("KT", "MPS", "KMH")
-  expected = decode("{before} {after}=", today).sections
   for direction in ["000", "010", "180", "360", "VRB"] {
     wind = direction + speed
     for cut in 1..wind.size {
-      pieces = "{wind.first_bytes(cut)} {wind.last_bytes(wind.size - cut)}"
-      decoded = decode("{before} {pieces} {after}=", today)
-      expect decoded.sections == expected
-      expect reports(decoded) == all_for("unknown", "{before.size + 1} {before.size + cut + 2}")
+      (first, rest) = (wind.first_bytes(cut), wind.last_bytes(wind.size - cut))
+
+      // The end of 0 10105KT is a wind itself, and the KT of 18015 KT 4000 is a word before a
+      // number.
+      is_wind = cut == 1 and speed.starts_with("105") and direction is "000" | "010"
+      groups = ["{first}", "{rest}"] + after.words().map(word => "{word}")
+      lost = if is_wind {
+        1
+      } else if rest.bytes.all(c => c.is_letter()) and after == "4000 RA" {
+        3
+      } else {
+        2
+      }
+
+      decoded = decode("{before} {groups.join(" ")}=", today)
+      expect decoded.sections == decode("{before} {groups[lost..].join(" ")}=", today).sections
+      expect decoded.unread.map(group => group.reason) == List.filled(lost, :unknown)
     }
   }
 }
