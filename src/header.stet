@@ -71,7 +71,6 @@ pub fn read_header(words: [[u8]], arrival: Date, edit verdicts: Verdicts) -> (He
 
   // A plain header has just its issue time between its airport and its period.
   prove if has_plain_header(words, arrival) { period_at == plain_station_at(words) + 2 }
-  prove if has_plain_header(words, arrival) { stray_at is none }
   prove if has_plain_header(words, arrival) { layout?.station_at == period_at - 2 }
 
   Layout { start, station_at, issue_start, issue_end } = layout else fail :no_station

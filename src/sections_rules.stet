@@ -11,6 +11,7 @@ pub data Place { marker: Size, first: Size, end: Size }
 spec data Groups { words: [[u8]], follow_label: Bool }
 
 spec fn groups_in(words: [[u8]], first: Int, end: Int) -> Groups {
+  opaque
   Groups {
     words: if 0 <= first <= end <= words.size { words[first..end] } else { [] },
     follow_label: words.get(first - 1) is some("AMD" | "COR"),
