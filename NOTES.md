@@ -28,11 +28,11 @@
 - The office in a heading such as FTUS41 KOKX 311700 isn't taken for the airport. A header with no
   TAF in it is refused if a wind or cloud group comes before it.
 - After TAF, any labels and a code, a header may have one stray word among the labels and the single
-  issue time before its period or NIL. That time may be missing or garbled, as in any header. A stray
-  word is AUTO, or a label with one letter or digit added, even a real code such as LTAF.
-- A stray word isn't the airport, starts no forecast, and doesn't make this one amended or corrected.
-  A forecast reports it as unknown, and a NIL or CNL names the real airport. In any other header, such
-  as KBLV TAFF 0718/0722, the last code is the airport.
+  issue time before its period or NIL. That time may be missing or garbled, as in any header. A
+  stray word is AUTO, or a label with one letter or digit added, even a real code such as LTAF.
+- A stray word isn't the airport, starts no forecast, and doesn't make this one amended or
+  corrected. A forecast reports it as unknown, and a NIL or CNL names the real airport. In any other
+  header, such as KBLV TAFF 0718/0722, the last code is the airport.
 - `decode` reads only the first airport's forecast. The groups of the others are reported as unread,
   unless the first is NIL, CNL or refused. `decode_feed` reads them all.
 - The next forecast is known by TAF, or by an airport code and a time that ends in Z. It's also
@@ -81,8 +81,9 @@
   and the second is reported. So is a ninth weather group or cloud layer, where the code allows
   three and four.
 - Everything from RMK, AMD, COR, LAST or METWATCH to the end of the forecast is a remark. RMK may
-  have one slip in it, or be run into its neighbor. But RM, RK, RAK and RMA could be a garbled RA, so
-  they only start a note. A word that's two slips from RMK, such as RASK or 3SMK, starts no remark.
+  have one slip in it, or be run into its neighbor. But RM, RK, RAK and RMA could be a garbled RA,
+  so they only start a note. A word that's two slips from RMK, such as RASK or 3SMK, starts no
+  remark.
 - An element that an opening or 'from' section leaves out is unknown. Weather is the exception: none
   named means none expected.
 - A change replaces a whole element, so one cloud layer replaces them all, and a wind with no gust
@@ -132,9 +133,10 @@
   - the same with one garbled group in place of the code, if its issue time is sound and ends in Z.
     A sound one has a day from 1 to 31, and a real hour and minute.
 - A marker, even a garbled one, or a word that starts a note or remark, starts no stretch that way.
-- Anywhere else, a header with no TAF, no time in Z and no wind, such as EGLL 0718/0722 CAVOK, starts
-  no stretch. After a forecast, it's read or reported with that one's groups. After a NIL or another
-  problem, it's just part of that entry's stretch.
+  One that's like a code can still start one in the other ways, as in = TMPO NIL.
+- Anywhere else, a header with no TAF, no time in Z and no wind, such as EGLL 0718/0722 CAVOK,
+  starts no stretch. After a forecast, it's read or reported with that one's groups. After a NIL or
+  another problem, it's just part of that entry's stretch.
  forecasts, with no = after it, is the second's, even if it was meant as
   the last word of a remark.
 - A TAF between a code and its valid period or NIL, as in KBLV TAF 0718/0824, starts no second

@@ -58,12 +58,14 @@ int main(void) {
 - A real bulletin takes about 10 microseconds. The result has an entry for each hour of each
   temporary section, so a hostile 64 KB bulletin can ask for about 110 MB. Keep the heap's `limit`.
 
-It reads wind, visibility, weather and cloud groups, CAVOK and NSW, highs and lows such as TX12/0814Z
-and TNM01/0806Z, and FM, BECMG, TEMPO, INTER and PROB sections. Anything else is reported as unread,
-including wind shear and remarks. So is a temperature outside the valid period or at its very end,
-since the timeline has no hour for it.
-Four digits after an unknown word are unread too, since QFE 0998 is a pressure. So a real visibility
-is sometimes lost that way, as in XYZ 4000, though it's always reported.
+It reads wind, visibility, weather and cloud groups, CAVOK and NSW, highs and lows such as
+TX12/0814Z and TNM01/0806Z, and FM, BECMG, TEMPO, INTER and PROB sections. Anything else is reported
+as unread, including wind shear and remarks. So is a temperature outside the valid period or at its
+very end, since the timeline has no hour for it.
+Four digits are unread too where they may be a pressure, a time or part of a wind: after an unknown
+word, as in QFE 0998; after an AMD or COR that ends the header, as in COR 1830; and before the rest
+of a wind, as in 1801 5KT. So a real visibility is sometimes lost, as in XYZ 4000, COR 9999 or
+3000 15KT, though it's always reported.
 [NOTES.md](NOTES.md) has the choices that it makes where a bulletin is unclear.
 
 ## Follow a feed
@@ -91,7 +93,11 @@ It has these limits:
 - NIL and the other problems hold no hours, so a refused amendment leaves the older forecast
   standing. Look at the entries' problems.
 - A later forecast is found only if it starts in one of the ways that NOTES.md lists. One with no
-  TAF, no time in Z and no wind, such as `EGLL 0718/0722 CAVOK`, stays in the entry before it.
+  TAF, no time in Z and no wind, such as `EGLL 0718/0722 CAVOK`, has to come straight after an =. So
+  does one with no TAF and a garbled code, which also needs a sound issue time with its Z. Otherwise
+  it stays in the entry before it, and if that's a problem, nothing tells of it.
+- After an early =, a word that's like a code and has a period after it starts an entry, as in
+  `= SHRA 0719/0721`, unless it's known as a marker or as the start of a note or remark.
 
 [show_feed.c](hosts/c/show_feed.c) is a caller. Build the library as above, and give it a date before
 each file:
@@ -181,12 +187,15 @@ The rules share two limits:
 - A section stops at the next note or marker, even a garbled one. So a TEMPO's groups never join the
   section before it, as long as the TEMPO is recognized.
 - Four digits straight after an unknown group that's made only of letters, in the same section, are
-  reported, and don't count as a readable group.
+  reported, and don't count as a readable group. So are four straight after an AMD or COR that ends
+  the header, and four that start a split wind, though finding such a wind is only tested.
 - A wind that has both a read and an unread group before it in its section is taken for a sign of a
   lost marker. It's reported, with the rest of that section. A temperature counts as unread for that.
 - Any other readable wind, visibility, weather or cloud in a section is used, unless another group
   gives the section that element, or it follows a wind that's reported.
 - No section has a group from after an =, from a remark or from the next forecast.
+- A word is taken for RMK only if it's at most one slip from it, or begins or ends with it. TILL,
+  THRU, FROM, NEXT, LAST and RISK never end the sections as a next forecast's airport.
 
 **What prevails**
 - The opening conditions prevail until the first lasting change.
@@ -219,9 +228,13 @@ These take each entry's airport, labels and issue time as they were read, and a 
 too. Reading them is only tested, apart from what's said above.
 - The entries go through the bulletins in order, and cover each one's bytes exactly once. Each has
   what `decode` gives for its bytes alone, with unread positions from the bulletin's start.
-- A forecast that's recognized after another starts its own entry, at its labels (such as TAF AMD) or
-  else at its code. The earlier one may be garbled, as long as it has a TAF, period, NIL, CNL, =, wind
-  or cloud group. A code that could be a heading's office, as in FTUK31 EGGY 071700, doesn't count.
+- A forecast that's recognized after another starts its own entry, at its labels (such as TAF AMD)
+  or else at its code. The earlier one may be garbled, as long as it has a TAF, period, NIL, CNL, =,
+  wind or cloud group. A code that could be a heading's office, as in FTUK31 EGGY 071700, doesn't
+  count. Nor does a header's stray word, as in TAF EGLL CORR 071700Z 0718/0722.
+- So does any header straight after an =, if only labels and an issue time lead from its code to a
+  period or NIL. The code may be garbled if the time is sound and ends in Z. It can't be a marker,
+  one of the six English words above, or a word that starts a note or remark.
 - The airports are just those with a forecast or a cancellation, once each and in order. Each has
   just the hours of their valid periods, once each and in order.
 - Each hour names the entry that the three rules above give it to, which is one of that airport's.
@@ -238,14 +251,16 @@ too. Reading them is only tested, apart from what's said above.
   of each, and which of two groups that conflict is kept.
 - Finding the issue time and the labels; headers of other forms, and their airports; and which
   problem or which reason for an unread group is given.
+- That a header's stray word is reported and changes nothing else. Tests try every such word.
 - That CNL gives a cancellation, with the airport and the period that are written.
 - That one lost, changed or added byte doesn't hide a marker. Tests damage two bulletins at every
   position, in Stet and from C, and check what then prevails and what's reported. They also try
   a slip in both a marker's keyword and its time, in RMK, and in a header's times.
 - That no wind, visibility, weather or cloud group is taken for a marker, a note or a remark.
 - That a feed's bulletins are cut nowhere else, so that a heading stays with the first forecast and
-  no forecast is cut in two; and where a header such as KBLV TAF 0718/0824 CNL starts. Tests also try
-  slips all through a NIL, canceled or refused forecast, and check the sound one after it.
+  no forecast is cut in two, even at an English word or a stray one; and where a header such as
+  KBLV TAF 0718/0824 CNL starts. Tests also try slips all through a NIL, canceled or refused
+  forecast, and check the sound one after it.
 - A feed's time and memory, from C, with 20,000 forecasts spread over bulletins, airports and years.
 - The summary, the wording and the C callers. The warning of a section after an early = is tested on
   generated bulletins.
@@ -262,10 +277,22 @@ no wind, the groups after it may join the section before. A remark is read as mo
 if it starts with no word that NOTES.md lists, and so is a marker after RM, RK, RAK or RMA. If an
 early = has no sound marker after it, the groups there are reported, but the summary has no warning.
 
-A word of four letters can be taken for the next airport, as in `TILL 071900Z` or
+RMK with two slips starts no remark, so its text is read as more of the forecast. RISK costs the
+rest of its section, even groups that were meant to prevail. A wind that's split and has also lost a
+digit, as in `1801 KT`, still gives a visibility.
+
+A word of four letters can be taken for the next airport, as in `UNTL 071900Z` or
 `BEMC 0719/0721 27020KT`. The rest of the forecast is then left out, with no warning in the summary.
-The reverse happens too: if a next forecast isn't recognized and has no = before it, its sections and
-temperatures go to the airport before it. [REVIEWS.md](REVIEWS.md) has examples.
+Only TILL, THRU, FROM, NEXT, LAST and RISK are known to be English, and a TAF before one still
+starts a forecast, as in `RMK NEXT TAF FROM 0806/0818`.
+The reverse happens too: if a next forecast isn't recognized and has no = before it, its sections
+and temperatures go to the airport before it. [REVIEWS.md](REVIEWS.md) has examples.
+
+After TAF and its code, a header may have one stray word, which is AUTO or a label with one letter
+or digit added, such as CORR. A real code is a stray word there too, so `TAF LTAC LTAF 071700Z
+0718/0722` is LTAC's, with LTAF reported. With a second issue time, or a TAF of its own, LTAF keeps
+its forecast. In any other header, the last word that's like a code is the airport, with no warning,
+as in `KBLV TAFF 0718/0722` or `TAF EGLL 071700Z FROM 0718/0722`.
 
 `taf_describe` and `taf_explain` check their arguments on each call, and abort on a malformed one.
 What `taf_decode` returned is always well formed.

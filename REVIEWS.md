@@ -1,4 +1,6 @@
 # Reviews
+Each is of the commit that it names. All three bugs, and cases 2, 15 and 17, have since been fixed,
+apart from headers such as `KBLV TAFF`.
 
 ## 2027-01-07, at 5705b34
 One bug. Bulletins arrive on 2027-01-07, and START is
