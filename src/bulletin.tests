@@ -1,13 +1,9 @@
+import ../tests/listings { all_for, list_groups }
+
 const arrival = Date { year: 2027, month: 1, day: 7 }
 const plain = "TAF KJFK 071730Z 0718/0824 27010KT P6SM SKC BECMG 0800/0802 BKN030"
 
-fn unread_of(text: [u8]) -> Text {
-  groups = Bulletin.read(text, arrival).unread.map(group => {
-    "{text[group.offset..group.offset + group.size].utf8_lossy()}:{group.reason.name}"
-  })
-
-  groups.join(" ")
-}
+fn unread_of(text: [u8]) -> Text { list_groups(text, Bulletin.read(text, arrival).unread) }
 
 test "case, line breaks and the closing = make no difference" {
   text =
@@ -26,7 +22,7 @@ test "remarks aren't read as weather" {
   )
   expect Bulletin.read("{plain} {remarks}=", arrival).sections
     == Bulletin.read(plain, arrival).sections
-  expect unread_of("{plain} {remarks}=") == remarks.words().map(w => "{w}:remark").join(" ")
+  expect unread_of("{plain} {remarks}=") == all_for("remark", remarks)
 }
 
 test "nor are those whose RMK is garbled" {
@@ -39,7 +35,7 @@ test "another airport's forecast isn't mixed in" {
   other = "{each("", "TAF ")}KLGA 071730Z 0718/0824 9999 TEMPO 0720/0722 TSRA"
   text = "{plain}{each("=", " ")}\n{other}"
   expect Bulletin.read(text, arrival).sections == Bulletin.read(plain, arrival).sections
-  expect unread_of(text) == other.words().map(w => "{w}:after_end").join(" ")
+  expect unread_of(text) == all_for("after_end", other)
 }
 
 test "nor is one whose header has no TAF and no Z" {

@@ -1,4 +1,5 @@
 import ./groups { split }
+import ../tests/listings { all_for, list_groups }
 
 // 18:00 on 31 January 2027 to the end of 1 February.
 const valid = Period { start: 1_801_418_400, end: 1_801_526_400 }
@@ -8,11 +9,7 @@ fn read_body(body: Str) -> (List<Section>, Text) {
   var verdicts = Verdicts.new(spans.size)
   words = spans.map(span => body.bytes[span.start..span.end])
   sections = read_sections(words, 0, valid, edit verdicts)
-  unread = verdicts.unread(spans).map(group => {
-    "{body.bytes[group.offset..group.offset + group.size].utf8_lossy()}:{group.reason.name}"
-  })
-
-  (sections, unread.join(" "))
+  (sections, list_groups(body, verdicts.unread(spans)))
 }
 
 fn sections_of(body: Str) -> List<Section> { read_body(body).0 }
@@ -100,7 +97,7 @@ test "a section with a bad marker is left out whole, and the next is read" {
   )
   body = "9999 {marker} TSRA BKN010CB BECMG 0106/0108 BR"
   expect sections_of(body) == sections_of("9999 BECMG 0106/0108 BR")
-  expect unread_of(body) == "{marker} TSRA BKN010CB".words().map(w => "{w}:bad_section").join(" ")
+  expect unread_of(body) == all_for("bad_section", "{marker} TSRA BKN010CB")
 }
 
 test "a garbled keyword doesn't make a passing storm last" {

@@ -3,6 +3,7 @@
 import ../taf { Arrival, Forecast, decode, describe }
 import ../src/cloud { Cover }
 import ../src/weather { Descriptor, Phenomenon }
+import ./listings { all_for, list_groups }
 
 const arrival = Arrival { year: 2027, month: 4, day: 30 }
 
@@ -30,10 +31,7 @@ const australian = """
   RMK FM010300 MOD TURB BLW 5000FT
   """
 
-fn unread(text: Str) -> Text {
-  groups = decode(text, arrival).unread.map(group => text.bytes[group.offset..][..group.size])
-  groups.map(group => group.utf8_lossy()).join(" ")
-}
+fn unread_of(text: Str) -> Text { list_groups(text, decode(text, arrival).unread) }
 
 fn hour(forecast: Forecast, index: Int) -> List<Text> {
   [describe(forecast.hours[index].prevailing)]
@@ -43,7 +41,12 @@ fn hour(forecast: Forecast, index: Int) -> List<Text> {
 test "an American bulletin" {
   forecast = decode(american, arrival)
   expect forecast.header.station == "KORD" and forecast.hours.size == 30
-  expect unread(american) == "FTUS43 KLOT 301720 TAFORD WS020/22045KT AMD NOT SKED AFT 0400"
+  expect unread_of(american)
+    == [
+      all_for("heading", "FTUS43 KLOT 301720 TAFORD"),
+      "WS020/22045KT:unknown",
+      all_for("remark", "AMD NOT SKED AFT 0400"),
+    ].join(" ")
   expect hour(forecast, 2) == [
     "wind from the south at 15 knots, gusting to 25; visibility over 6 miles; thunderstorm nearby;"
       + " broken thunderclouds at 3,500 feet",
@@ -57,7 +60,7 @@ test "an American bulletin" {
 
 test "a Russian bulletin" {
   forecast = decode(russian, arrival)
-  expect unread(russian) == ""
+  expect unread_of(russian) == ""
   expect forecast.hours[18].high == 14 and forecast.hours[8].low == 3
   expect hour(forecast, 7) == [
     "variable wind at 2 knots; visibility 2,100 m; mist; broken clouds at 1,600 feet",
@@ -70,7 +73,7 @@ test "a Russian bulletin" {
 
 test "an Australian bulletin, whose showers run on past the from section" {
   forecast = decode(australian, arrival)
-  expect unread(australian) == "RMK FM010300 MOD TURB BLW 5000FT"
+  expect unread_of(australian) == all_for("remark", "RMK FM010300 MOD TURB BLW 5000FT")
   expect hour(forecast, 11) == [
     "wind from the southeast at 10 knots; visibility over 10 km; no significant cloud",
     "wind from the southeast at 10 knots; visibility 4 km; showers of rain; broken clouds at 1,200 feet",
@@ -107,21 +110,21 @@ test "every group either is reported or makes a difference" {
 test "a note with a pressure or a time in it is reported, and changes no section" {
   section = each("", "FM010000", "BECMG 0100/0102", "TEMPO 0100/0102", "PROB30 0100/0102")
   groups = each("18015KT", "SHRA", "BKN010")
-  note = each(
-    "QNH 1013",
-    "QNH MNM 0998 MAX 1021",
-    "T 25 23 21 20 Q 1012 1013 1014 1013",
-    "AND NOT SKED AFT 0400",
-    "NOT SKED TIL 1200",
-    "TILL 0300",
-    "TL 0300",
-    "NXT FCST BY 1200",
+  (lead, note) = each(
+    ("", "QNH 1013"),
+    ("", "QNH MNM 0998 MAX 1021"),
+    ("T 25 23 21 20", "Q 1012 1013 1014 1013"),
+    ("AND NOT SKED", "AFT 0400"),
+    ("NOT SKED", "TIL 1200"),
+    ("", "TILL 0300"),
+    ("", "TL 0300"),
+    ("NXT FCST", "BY 1200"),
   )
   before = "TAF YSSY 301412Z 3014/0118 {section} {groups}"
   after = "BECMG 0106/0108 4000"
-  noted = "{before} {note} {after}"
+  noted = "{before} {lead} {note} {after}"
   expect decode(noted, arrival).sections == decode("{before} {after}", arrival).sections
-  expect unread(noted) == note
+  expect unread_of(noted) == "{all_for("unknown", lead)} {all_for("bad_section", note)}".trim()
 }
 
 // The claims list the same garbled markers as the code does, so they can't tell if a list is too
@@ -154,6 +157,6 @@ test "no real group is taken for a marker, a note, a remark or another airport" 
   }
 
   for group in groups {
-    expect unread("KORD 3018/3019 {group} TEMPO 3018/3019 18030KT") == ""
+    expect unread_of("KORD 3018/3019 {group} TEMPO 3018/3019 18030KT") == ""
   }
 }

@@ -1,7 +1,8 @@
 // Checks that an answer looks no surer than its bulletin is.
 
 import ../taf { Arrival, decode, describe, explain }
-import ./evening { all_for, forecast, start, unread, warning }
+import ./evening { forecast, start, unread, warning }
+import ./listings { all_for }
 import ./slips { garblings }
 
 const arrival = Arrival { year: 2027, month: 1, day: 7 }

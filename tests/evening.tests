@@ -2,6 +2,7 @@
 
 import ../taf { Forecast, decode }
 import ./feeds { today }
+import ./listings { list_groups }
 
 pub const start = "TAF EGLL 071700Z 0718/0722 24010KT 9999 SCT030"
 pub const storm = "FM072000 30030G45KT 0800 +TSRA OVC005CB"
@@ -10,20 +11,5 @@ pub const warning = "More of this forecast may follow its end mark, and is left 
 // Decodes a fine evening's forecast, with this after its opening conditions.
 pub fn forecast(rest: Str) -> Forecast { decode(start + rest, today) }
 
-pub fn unread(rest: Str) -> Text {
-  text = start + rest
-  groups = forecast(rest).unread.map(group => {
-    "{text.bytes[group.offset..][..group.size].utf8_lossy()}:{group.reason.name}"
-  })
-
-  groups.join(" ")
-}
-
-pub fn all_for(reason: Str, groups: Str) -> Text {
-  groups.words().map(w => "{w}:{reason}").join(" ")
-}
-
-// The offset of each unread group, and its reason.
-pub fn reports(decoded: Forecast) -> Text {
-  decoded.unread.map(group => "{group.offset}:{group.reason.name}").join(" ")
-}
+// Lists the groups that it leaves unread, with their reasons.
+pub fn unread(rest: Str) -> Text { list_groups(start + rest, forecast(rest).unread) }

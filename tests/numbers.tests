@@ -1,8 +1,8 @@
 // Checks that a correction's time, or a piece of a wind, isn't taken for a visibility.
 
 import ../taf { decode, describe }
-import ./evening { all_for, reports }
 import ./feeds { today }
+import ./listings { all_for, reports }
 
 test "neither a correction's time nor a split wind prevails as a visibility" {
   text = "TAF EGLL 071830Z 0718/0722 COR 1830 30030G45KT 9999 BECMG 0719/0720 1801 5KT="

@@ -2,8 +2,9 @@
 
 import ../taf { decode }
 import ../src/groups { Unread }
-import ./evening { reports, start }
+import ./evening { start }
 import ./feeds { airports, feed_of, forecast_in, offsets, today }
+import ./listings { reports }
 
 test "a garbled label isn't the airport" {
   feed = feed_of(["{start}=", "TAF EGLL CORR 071700Z 0718/0722 18015KT BKN008="])

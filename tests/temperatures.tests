@@ -3,6 +3,7 @@
 import ../taf { Airport, Arrival, Forecast, decode, describe }
 import ../src/timeline { Hour }
 import ./feeds { feed_of, today }
+import ./listings { reports }
 import ./slips { garblings }
 
 const start = "TAF EGLL 071700Z 0718/0722 24010KT CAVOK"
@@ -22,10 +23,6 @@ fn temperatures(hours: [Hour]) -> List<Text> {
   found
 }
 
-fn unread(forecast: Forecast) -> Text {
-  forecast.unread.map(group => "{group.offset}:{group.reason.name}").join(" ")
-}
-
 // The lines of the summary that come after those of the header and the sections.
 fn last_lines(forecast: Forecast) -> List<Text> {
   forecast.summary.lines()[1 + forecast.sections.size..].map(line => "{line}")
@@ -36,7 +33,7 @@ const paris = "TAF LFPG 071700Z 0718/0824 24010KT 9999 BKN030 TX12/0814Z TNM01/0
 test "a high and a low go on the hours that they name" {
   forecast = decode(each(paris, paris.lower_ascii()), today)
   expect temperatures(forecast.hours) == ["2027-01-08T06 low -1", "2027-01-08T14 high 12"]
-  expect unread(forecast) == ""
+  expect reports(forecast) == ""
   expect forecast.summary.lines().size == 4
   expect last_lines(forecast)
     == ["High of 12 C at 14:00 on 8 January.", "Low of -1 C at 06:00 on 8 January."]
@@ -48,7 +45,7 @@ test "they belong to the whole forecast, and not to the section that they're wri
   forecast = decode(text, today)
   expect temperatures(forecast.hours)
     == ["2027-01-07T18 high 31", "2027-01-08T08 low 19", "2027-01-08T17 high 29"]
-  expect unread(forecast) == ""
+  expect reports(forecast) == ""
   for index, hour in forecast.hours {
     has_storm = hour.possible.any(option => describe(option.conditions).contains("thunderstorm"))
     expect has_storm == (1 <= index <= 3)
@@ -72,7 +69,7 @@ const muddled = "TX10/0719Z TX11/0719Z TN09/0719Z TN1/0720Z TX10/0725Z"
 
 test "a second high for an hour is reported, and so is a garbled temperature" {
   expect temperatures(evening(muddled).hours) == ["2027-01-07T19 high 10", "2027-01-07T19 low 9"]
-  expect unread(evening(muddled)) == "52:conflicting 74:unknown 84:unknown"
+  expect reports(evening(muddled)) == "52:conflicting 74:unknown 84:unknown"
   expect last_lines(evening(muddled)) == [
     "High of 10 C at 19:00 on 7 January.",
     "Low of 9 C at 19:00 on 7 January.",
@@ -90,13 +87,13 @@ test "the summary gives them before the warning of an early end mark" {
 test "a second one conflicts from another section, however its hour is written, even if it agrees" {
   text = "EGLL 0722/0802 TN01/0724Z FM072300 TN{each("01", "M05")}/0800Z"
   expect temperatures(decode(text, today).hours) == ["2027-01-08T00 low 1"]
-  expect unread(decode(text, today)) == "35:conflicting"
+  expect reports(decode(text, today)) == "35:conflicting"
 }
 
 test "one in a section that's left out, or in a remark, is reported with it" {
   forecast = evening("TEMPO 0719/O721 RA TX10/0719Z RMK TN05/0721Z")
   expect temperatures(forecast.hours) == []
-  expect unread(forecast)
+  expect reports(forecast)
     == "41:bad_section 47:bad_section 57:bad_section 60:bad_section 71:remark 75:remark"
 }
 
@@ -109,7 +106,7 @@ test "so is one in a note or a heading, or after a lost marker or the end" {
   )
   forecast = decode(text, today)
   expect temperatures(forecast.hours) == []
-  expect unread(forecast).contains("{text.find_bytes("TX") else -1}:{reason}")
+  expect reports(forecast).contains("{text.find_bytes("TX") else -1}:{reason}")
 }
 
 test "one that's left out doesn't stop a later one for its hour" {
@@ -120,14 +117,14 @@ test "one that's left out doesn't stop a later one for its hour" {
 test "one that's outside the valid period, even just at its end, is reported and adds no hour" {
   group = "TX10/{each("0717", "0722", "0819", "2319")}Z"
   expect evening("{group} {group}").hours == evening("").hours
-  expect unread(evening("{group} {group}")) == "41:unknown 52:unknown"
+  expect reports(evening("{group} {group}")) == "41:unknown 52:unknown"
   expect last_lines(evening(group)) == ["This leaves out 1 group that couldn't be read."]
 }
 
 test "a wind after a temperature shows a lost marker just when it would after an unknown group" {
   lost = decode("EGLL 0718/0722 {each("9999 TX10/0719Z", "TX10/0719Z 9999")} 18030KT FG", today)
   expect describe(lost.hours[1].prevailing) == "visibility over 10 km" and lost.hours[1].high == 10
-  expect unread(lost) == "31:bad_section 39:bad_section"
+  expect reports(lost) == "31:bad_section 39:bad_section"
 
   kept = decode("EGLL 0718/0722 TX10/0719Z {each("", "XYZ")} 18030KT", today)
   expect kept.hours[1].prevailing.wind?.knots == 30

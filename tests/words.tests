@@ -1,8 +1,9 @@
 // Checks that plain English and garbled weather don't end a forecast.
 
 import ../taf { decode, describe }
-import ./evening { all_for, forecast, reports, start, storm, unread, warning }
+import ./evening { forecast, start, storm, unread, warning }
 import ./feeds { airports, feed_of, forecast_in, offsets, today }
+import ./listings { all_for, reports }
 
 test "a storm prevails after an English word and a time" {
   (word, reason) = each(("TILL", "bad_section"), ("THRU", "unknown"))
