@@ -1,16 +1,11 @@
+import ./src/conditions { elements_of }
+
 const arrival = Arrival { year: 2027, month: 1, day: 31 }
 
 // Decodes a forecast for the six hours from 21:00 on 31 January.
 fn forecast(body: Str) -> Forecast { decode("TAF EGLL 312000Z 3121/0103 {body}=", arrival) }
 
-fn conditions(groups: Str) -> Conditions {
-  var elements = Elements {}
-  for word in groups.words() {
-    expect elements.add(Elements.parse(word) else panic("a real group"))
-  }
-
-  elements.alone()
-}
+fn conditions(groups: Str) -> Conditions { elements_of(groups).alone() }
 
 fn prevailing(body: Str) -> List<Conditions> { forecast(body).hours.map(hour => hour.prevailing) }
 

@@ -2,14 +2,15 @@ fn group(text: Str) -> Elements {
   Elements.parse(text) else panic("the test gives a real group")
 }
 
-fn section(text: Str) -> Elements {
+// What a section with these groups names.
+pub fn elements_of(groups: Str) -> Elements {
   var elements = Elements {}
-  for word in text.words() { expect elements.add(group(word)) }
+  for word in groups.words() { expect elements.add(group(word)) }
   elements
 }
 
 test "a section's groups add up" {
-  expect section("27010KT 4000 -RA BR SCT008 OVC020") == Elements {
+  expect elements_of("27010KT 4000 -RA BR SCT008 OVC020") == Elements {
     wind: Wind { degrees: 270, knots: 10 },
     visibility: Visibility { meters: 4000 },
     weather: [Weather { intensity: :light, phenomena: [:rain] }, Weather { phenomena: [:mist] }],
@@ -17,7 +18,7 @@ test "a section's groups add up" {
   }
 }
 
-expect group("CAVOK") == section("9999 NSW NSC")
+expect group("CAVOK") == elements_of("9999 NSW NSC")
 expect group(each("SKC", "CLR")) == Elements { sky: :clear }
 expect Elements.parse(each("TX15/0714Z", "QNH2992INS", "520004", "180V240")) is none
 
@@ -32,21 +33,23 @@ test "a group that contradicts its section is refused, and changes nothing" {
     ("BKN010", "CAVOK"),
     ("CAVOK", "FG"),
   )
-  var elements = section(earlier)
+  var elements = elements_of(earlier)
   expect not elements.add(group(later))
-  expect elements == section(earlier)
+  expect elements == elements_of(earlier)
 }
 
 test "a section holds eight weather groups and eight layers" {
-  var elements = section("RA FEW010 ".repeat(8))
+  var elements = elements_of("RA FEW010 ".repeat(8))
   expect not elements.add(group(each("SN", "OVC100")))
 }
 
 test "a change replaces whole elements, and only those that it names" {
-  before = section("27010G20KT 4000 -RA BR SCT008 OVC020").alone()
-  expect before.changed_by(section("VRB02KT"))
-    == section("VRB02KT 4000 -RA BR SCT008 OVC020").alone()
-  expect before.changed_by(section("SN BKN005")) == section("27010G20KT 4000 SN BKN005").alone()
-  expect before.changed_by(section("9999 NSW")) == section("27010G20KT 9999 SCT008 OVC020").alone()
-  expect before.changed_by(section("CAVOK")) == section("27010G20KT 9999 NSC").alone()
+  before = elements_of("27010G20KT 4000 -RA BR SCT008 OVC020").alone()
+  expect before.changed_by(elements_of("VRB02KT"))
+    == elements_of("VRB02KT 4000 -RA BR SCT008 OVC020").alone()
+  expect before.changed_by(elements_of("SN BKN005"))
+    == elements_of("27010G20KT 4000 SN BKN005").alone()
+  expect before.changed_by(elements_of("9999 NSW"))
+    == elements_of("27010G20KT 9999 SCT008 OVC020").alone()
+  expect before.changed_by(elements_of("CAVOK")) == elements_of("27010G20KT 9999 NSC").alone()
 }

@@ -1,11 +1,6 @@
-fn words(groups: Str) -> Text {
-  var elements = Elements {}
-  for group in groups.words() {
-    expect elements.add(Elements.parse(group) else panic("a real group"))
-  }
+import ./conditions { elements_of }
 
-  describe(elements)
-}
+fn words(groups: Str) -> Text { describe(elements_of(groups)) }
 
 test "wind" {
   expect words("00000KT") == "calm"

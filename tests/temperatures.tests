@@ -2,14 +2,10 @@
 
 import ../taf { Airport, Arrival, Forecast, decode, describe }
 import ../src/timeline { Hour }
-import ./feeds { feed_of, today }
+import ./evening { forecast, start, warning }
+import ./feeds { airports, feed_of, today }
 import ./listings { reports }
 import ./slips { garblings }
-
-const start = "TAF EGLL 071700Z 0718/0722 24010KT CAVOK"
-
-// Decodes a fine evening's forecast, with this after its opening conditions.
-fn evening(rest: Str) -> Forecast { decode("{start} {rest}=", today) }
 
 // Lists all that these hours have, each with its date and hour.
 fn temperatures(hours: [Hour]) -> List<Text> {
@@ -24,29 +20,29 @@ fn temperatures(hours: [Hour]) -> List<Text> {
 }
 
 // The lines of the summary that come after those of the header and the sections.
-fn last_lines(forecast: Forecast) -> List<Text> {
-  forecast.summary.lines()[1 + forecast.sections.size..].map(line => "{line}")
+fn last_lines(decoded: Forecast) -> List<Text> {
+  decoded.summary.lines()[1 + decoded.sections.size..].map(line => "{line}")
 }
 
 const paris = "TAF LFPG 071700Z 0718/0824 24010KT 9999 BKN030 TX12/0814Z TNM01/0806Z="
 
 test "a high and a low go on the hours that they name" {
-  forecast = decode(each(paris, paris.lower_ascii()), today)
-  expect temperatures(forecast.hours) == ["2027-01-08T06 low -1", "2027-01-08T14 high 12"]
-  expect reports(forecast) == ""
-  expect forecast.summary.lines().size == 4
-  expect last_lines(forecast)
+  decoded = decode(each(paris, paris.lower_ascii()), today)
+  expect temperatures(decoded.hours) == ["2027-01-08T06 low -1", "2027-01-08T14 high 12"]
+  expect reports(decoded) == ""
+  expect decoded.summary.lines().size == 4
+  expect last_lines(decoded)
     == ["High of 12 C at 14:00 on 8 January.", "Low of -1 C at 06:00 on 8 January."]
 }
 
 test "they belong to the whole forecast, and not to the section that they're written in" {
   text = "TAF SBGR 071700Z 0718/0824 12005KT CAVOK TEMPO 0719/0722 4000 TSRA"
     + " TX31/0718Z TN19/0808Z TX29/0817Z="
-  forecast = decode(text, today)
-  expect temperatures(forecast.hours)
+  decoded = decode(text, today)
+  expect temperatures(decoded.hours)
     == ["2027-01-07T18 high 31", "2027-01-08T08 low 19", "2027-01-08T17 high 29"]
-  expect reports(forecast) == ""
-  for index, hour in forecast.hours {
+  expect reports(decoded) == ""
+  for index, hour in decoded.hours {
     has_storm = hour.possible.any(option => describe(option.conditions).contains("thunderstorm"))
     expect has_storm == (1 <= index <= 3)
   }
@@ -58,19 +54,19 @@ const moscow = "TAF UUEE 311700Z 3118/0118 18003MPS 9999 OVC010 TXM00/3124Z TNM1
   + " FM010300 20005MPS 4000 SN OVC005="
 
 test "they cross the end of a year, and outlast a from section" {
-  forecast = decode(moscow, new_years_eve)
-  expect temperatures(forecast.hours) == ["2027-01-01T00 high 0", "2027-01-01T05 low -12"]
-  expect describe(forecast.hours[11].prevailing).contains("snow")
-  expect last_lines(forecast)
+  decoded = decode(moscow, new_years_eve)
+  expect temperatures(decoded.hours) == ["2027-01-01T00 high 0", "2027-01-01T05 low -12"]
+  expect describe(decoded.hours[11].prevailing).contains("snow")
+  expect last_lines(decoded)
     == ["High of 0 C at 00:00 on 1 January.", "Low of -12 C at 05:00 on 1 January."]
 }
 
-const muddled = "TX10/0719Z TX11/0719Z TN09/0719Z TN1/0720Z TX10/0725Z"
+const muddled = " TX10/0719Z TX11/0719Z TN09/0719Z TN1/0720Z TX10/0725Z="
 
 test "a second high for an hour is reported, and so is a garbled temperature" {
-  expect temperatures(evening(muddled).hours) == ["2027-01-07T19 high 10", "2027-01-07T19 low 9"]
-  expect reports(evening(muddled)) == "52:conflicting 74:unknown 84:unknown"
-  expect last_lines(evening(muddled)) == [
+  expect temperatures(forecast(muddled).hours) == ["2027-01-07T19 high 10", "2027-01-07T19 low 9"]
+  expect reports(forecast(muddled)) == "58:conflicting 80:unknown 90:unknown"
+  expect last_lines(forecast(muddled)) == [
     "High of 10 C at 19:00 on 7 January.",
     "Low of 9 C at 19:00 on 7 January.",
     "This leaves out 3 groups that couldn't be read.",
@@ -78,10 +74,8 @@ test "a second high for an hour is reported, and so is a garbled temperature" {
 }
 
 test "the summary gives them before the warning of an early end mark" {
-  expect last_lines(evening("TN05/0721Z= FM072000 FG TX10/0720Z")) == [
-    "Low of 5 C at 21:00 on 7 January.",
-    "More of this forecast may follow its end mark, and is left out.",
-  ]
+  expect last_lines(forecast(" TN05/0721Z= FM072000 FG TX10/0720Z="))
+    == ["Low of 5 C at 21:00 on 7 January.", warning.trim_end()]
 }
 
 test "a second one conflicts from another section, however its hour is written, even if it agrees" {
@@ -91,10 +85,10 @@ test "a second one conflicts from another section, however its hour is written, 
 }
 
 test "one in a section that's left out, or in a remark, is reported with it" {
-  forecast = evening("TEMPO 0719/O721 RA TX10/0719Z RMK TN05/0721Z")
-  expect temperatures(forecast.hours) == []
-  expect reports(forecast)
-    == "41:bad_section 47:bad_section 57:bad_section 60:bad_section 71:remark 75:remark"
+  decoded = forecast(" TEMPO 0719/O721 RA TX10/0719Z RMK TN05/0721Z=")
+  expect temperatures(decoded.hours) == []
+  expect reports(decoded)
+    == "47:bad_section 53:bad_section 63:bad_section 66:bad_section 77:remark 81:remark"
 }
 
 test "so is one in a note or a heading, or after a lost marker or the end" {
@@ -104,21 +98,21 @@ test "so is one in a note or a heading, or after a lost marker or the end" {
     ("{start}= TX10/0719Z", "after_end"),
     ("TX10/0719Z {start}", "heading"),
   )
-  forecast = decode(text, today)
-  expect temperatures(forecast.hours) == []
-  expect reports(forecast).contains("{text.find_bytes("TX") else -1}:{reason}")
+  decoded = decode(text, today)
+  expect temperatures(decoded.hours) == []
+  expect reports(decoded).contains("{text.find_bytes("TX") else -1}:{reason}")
 }
 
 test "one that's left out doesn't stop a later one for its hour" {
-  forecast = evening("TEMPO 0719/O721 TX10/0719Z BECMG 0719/0720 TX11/0719Z")
-  expect temperatures(forecast.hours) == ["2027-01-07T19 high 11"]
+  decoded = forecast(" TEMPO 0719/O721 TX10/0719Z BECMG 0719/0720 TX11/0719Z=")
+  expect temperatures(decoded.hours) == ["2027-01-07T19 high 11"]
 }
 
 test "one that's outside the valid period, even just at its end, is reported and adds no hour" {
   group = "TX10/{each("0717", "0722", "0819", "2319")}Z"
-  expect evening("{group} {group}").hours == evening("").hours
-  expect reports(evening("{group} {group}")) == "41:unknown 52:unknown"
-  expect last_lines(evening(group)) == ["This leaves out 1 group that couldn't be read."]
+  expect forecast(" {group} {group}=").hours == forecast("=").hours
+  expect reports(forecast(" {group} {group}=")) == "47:unknown 58:unknown"
+  expect last_lines(forecast(" {group}=")) == ["This leaves out 1 group that couldn't be read."]
 }
 
 test "a wind after a temperature shows a lost marker just when it would after an unknown group" {
@@ -159,8 +153,7 @@ test "each airport of a feed has its own" {
   feed = feed_of([text])
   expect feed.entries.size == 2
   expect feed.entries.all(entry => entry.outcome is :forecast(own) and own.unread.is_empty())
-  expect feed.airports.map(airport => (airport.station, airport.hours.size))
-    == [("EDDF", 4), ("LFPG", 4)]
+  expect airports(feed) == [("EDDF", 4), ("LFPG", 4)]
   expect temperatures(hours_of(feed.airports[0])) == ["2027-01-07T21 low -3"]
   expect temperatures(hours_of(feed.airports[1])) == ["2027-01-07T18 high 8"]
 }

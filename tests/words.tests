@@ -4,6 +4,7 @@ import ../taf { decode, describe }
 import ./evening { forecast, start, storm, unread, warning }
 import ./feeds { airports, feed_of, forecast_in, offsets, today }
 import ./listings { all_for, reports }
+import ./slips { garblings }
 
 test "a storm prevails after an English word and a time" {
   (word, reason) = each(("TILL", "bad_section"), ("THRU", "unknown"))
@@ -86,23 +87,8 @@ test "a mere risk doesn't prevail, and a storm after it does" {
 
 const letters = "RMKSA3"
 
-// What this text becomes with one byte lost, or with one of these bytes added or in place of one.
-fn slips_of(text: [u8], bytes: [u8]) -> List<List<u8>> {
-  var slips = List<List<u8>>()
-  for at in 0..=text.size {
-    (before, after) = (text[..at], text[min(at + 1, text.size)..])
-    slips.push(concat([before, after]))
-    for byte in bytes {
-      slips.push(concat([before, [byte], after]))
-      slips.push(concat([before, [byte], text[at..]]))
-    }
-  }
-
-  slips
-}
-
 test "a word starts a remark just if it's RMK with one slip, or run into its neighbor" {
-  near = slips_of("RMK", letters)
+  near = garblings("RMK", letters)
   var words: List<Text> = [""]
   for _ in 0..5 {
     words = words.flat_map(word => letters.char_list().map(letter => "{word}{letter}"))
@@ -119,7 +105,7 @@ test "a word starts a remark just if it's RMK with one slip, or run into its nei
 test "no wrong letter in weather or a distance costs the section after it" {
   group = each("RASN", "RADZ", "RAPL", "RAGR", "SHRA", "-RASN", "3SM", "P6SM", "1/2SM")
   expected = forecast(" {storm}=").hours[2..]
-  for garbled in slips_of(group, "ABCDEFGHIJKLMNOPQRSTUVWXYZ") {
+  for garbled in garblings(group, "ABCDEFGHIJKLMNOPQRSTUVWXYZ") {
     word = garbled.utf8_lossy()
     expect (word, forecast(" {word} {storm}=").hours[2..] == expected) == (word, true)
   }
