@@ -1,8 +1,40 @@
-// Checks that a correction's time, or a piece of a wind, isn't taken for a visibility.
+// Checks that a pressure, a time or a piece of a wind isn't taken for a visibility.
 
 import ../taf { decode, describe }
+import ./evening { forecast, unread }
 import ./feeds { today }
 import ./listings { all_for, reports }
+
+test "a pressure or a time after an unknown word isn't a visibility" {
+  note = each("QFE 0998", "AT 1900")
+  rest = " BECMG 0718/0719 18015KT {note} BKN010="
+  expect forecast(rest).hours == forecast(" BECMG 0718/0719 18015KT BKN010=").hours
+  expect describe(forecast(rest).hours[1].prevailing)
+    == "wind from the south at 15 knots; visibility over 10 km; broken clouds at 1,000 feet"
+  expect unread(rest) == all_for("unknown", note)
+}
+
+test "a visibility is still read after a garbled wind" {
+  rest = " BECMG 0718/0719 18O15KT 4000 RA="
+  expect describe(forecast(rest).hours[1].prevailing)
+    == "wind from the southwest at 10 knots; visibility 4 km; rain; scattered clouds at 3,000 feet"
+  expect unread(rest) == "18O15KT:unknown"
+}
+
+test "a number after an unknown word changes nothing, in any section" {
+  marker = each("FM072000", "BECMG 0718/0719", "TEMPO 0718/0720", "PROB30 0718/0720")
+  (before, after) = each(("", ""), ("18015KT", "RA BKN010"), ("4000", "RA"), ("RA", "4000"))
+  note = "{each("T", "AT", "qfe", "ALTIMETER")} {each("0000", "0998", "9999")}"
+  rest = " {marker} {before} {note} {after}"
+  expect forecast(rest).sections == forecast(" {marker} {before} {after}").sections
+  expect unread(rest) == all_for("unknown", note)
+}
+
+test "any other visibility is still read" {
+  groups = each("RA 0800", "NSC SKC 0800", "QFE1 0800", "Q-E 0800", "QFE RA 0800", "QFE 1/2SM")
+  expect forecast(" FM072000 {groups}").sections[1].elements.visibility is not none
+  expect decode("EGLL {each("AMD", "COR")} 0718/0722 0800", today).unread.is_empty()
+}
 
 test "neither a correction's time nor a split wind prevails as a visibility" {
   text = "TAF EGLL 071830Z 0718/0722 COR 1830 30030G45KT 9999 BECMG 0719/0720 1801 5KT="
