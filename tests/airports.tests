@@ -1,7 +1,8 @@
 // Checks which entry holds each of an airport's hours, and what the hour then says.
 
 import ../taf { Arrival, DatedBulletin, Feed, decode_feed, describe }
-import ./feeds { feed_of, original }
+import ./evening { start }
+import ./feeds { feed_of, forecast_in, original }
 
 const amendment = "TAF AMD EGLL 071930Z 0718/0722 18015KT BKN008="
 
@@ -80,4 +81,12 @@ test "a timeline runs through the end of a year, and skips the hours that nothin
   ])
   expect holders(feed) == "21:0 22:0 23:0 0:1 1:1 2:0 5:2 6:2"
   expect feed.airports[0].hours[3].start == 1_798_761_600  // The start of 2027.
+}
+
+test "an issue time that's days after the arrival is believed, so its amendment holds no hour" {
+  feed = feed_of(["{start}=", "TAF AMD EGLL 171830Z 0718/0722 30030KT 0800 FG="])
+  late = forecast_in(feed.entries[1])
+  expect late.header.issued == 1_800_210_600  // 18:30 on 17 January.
+  expect late.unread == []
+  expect holders(feed) == "18:0 19:0 20:0 21:0"
 }

@@ -4,6 +4,7 @@ import ../taf { Arrival, DatedBulletin, Entry, Feed, Forecast, Outcome, decode, 
 import ../src/groups { Unread }
 import ./evening { start, storm, warning }
 import ./feeds { airports, feed_of, forecast_in, offsets, original, today }
+import ./listings { reports }
 import ./slips { garblings, slips_between }
 
 fn places(feed: Feed) -> List<(Int, Int, Int)> {
@@ -175,4 +176,38 @@ test "nor does a header that has anything else before its code or its period" {
   second =
     each("NNNN EGKK", "XYZ AMD EGKK", "EGKK XYZ", "EGKK AUTO", "SHRA 24010KT 4000", "071700Z")
   expect offsets(feed_of(["{each(firsts)} {second} 0718/0720 CAVOK="])) == [0]
+}
+
+test "an AMD between a remark and the next forecast is that forecast's" {
+  feed = feed_of(["{start} RMK NO AMD EGKK 071700Z 0718/0720 20005KT CAVOK="])
+  expect offsets(feed) == [0, 54]
+
+  (first, second) = (forecast_in(feed.entries[0]), forecast_in(feed.entries[1]))
+  expect first.header.station == "EGLL" and not first.header.is_amended
+  expect reports(first) == "47:remark 51:remark"
+  expect second.header.station == "EGKK" and second.header.is_amended
+  expect reports(second) == ""
+}
+
+test "a later heading whose time has a Z gives an entry, but no airport" {
+  feed = feed_of(["{start}= FTUK32 EGGY 071700Z TAF EGKK 071700Z 0718/0720 CAVOK="])
+  expect offsets(feed) == [0, 55, 68]
+  expect forecast_in(feed.entries[0]).header.station == "EGLL"
+  expect feed.entries[1].outcome == :problem(:no_valid_period)
+  expect forecast_in(feed.entries[2]).header.station == "EGKK"
+  expect airports(feed) == [("EGKK", 2), ("EGLL", 4)]
+}
+
+test "weather and a period after an early end mark pass for a forecast" {
+  feed = feed_of(["{start}= SHRA 0719/0721 0800="])
+  expect offsets(feed) == [0, 48]
+
+  second = forecast_in(feed.entries[1])
+  expect second.header.station == "SHRA" and second.hours.size == 2
+}
+
+test "a garbled marker and NIL after an end mark start an entry" {
+  feed = feed_of(["{start}= TMPO NIL="])
+  expect offsets(feed) == [0, 48]
+  expect feed.entries[1].outcome == :problem(:no_valid_period)
 }

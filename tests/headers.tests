@@ -111,3 +111,13 @@ test "a label in a heading doesn't make the forecast amended or corrected" {
   expect headed.unread.map(group => (group.offset, group.size, group.reason))
     == [(0, 3, :heading), (4, 3, :heading), (8, 4, :heading)]
 }
+
+test "RISK is the airport if it's the first group or follows a label" {
+  decoded = decode("{each("", "TAF RTD ")}RISK 0718/0722 CAVOK=", today)
+  expect decoded.header.station == "RISK" and decoded.unread == []
+}
+
+test "a period after any other note isn't a valid period" {
+  text = "{each("TAF EGLL RISK", "TAF TILL")} 0718/0722 CAVOK="
+  expect decode(text, today) fails :no_valid_period
+}

@@ -1,6 +1,7 @@
 // Checks that a pressure, a time or a piece of a wind isn't taken for a visibility.
 
 import ../taf { decode, describe }
+import ../src/visibility { unlimited }
 import ./evening { forecast, unread }
 import ./feeds { today }
 import ./listings { all_for, reports }
@@ -100,4 +101,19 @@ expect reports(decode("EGLL 0718/0722 {each("4000", "9999")} 5KT", today)) == "2
 test "such a number counts as any unread group does before a late wind" {
   text = "EGLL 0718/0722 COR {each("1830", "XY7Z")} RA 24010KT="
   expect reports(decode(text, today)) == "19:unknown 27:bad_section"
+}
+
+test "a real visibility is lost, and reported, if it would make a wind with the next group" {
+  decoded = forecast(" BECMG 0719/0720 3000 15KT=")
+  expect decoded.hours.size == 4
+  expect decoded.hours.all(hour => hour.prevailing.visibility == unlimited)
+  expect reports(decoded) == "63:unknown 68:unknown"
+}
+
+test "so is one straight after a header's last label" {
+  decoded = decode("TAF EGLL 071830Z 0718/0722 AMD 9999 SCT030=", today)
+  expect decoded.header.is_amended
+  expect decoded.hours.map(hour => describe(hour.prevailing))
+    == List.filled(4, "scattered clouds at 3,000 feet")
+  expect reports(decoded) == "31:unknown"
 }

@@ -107,3 +107,14 @@ test "a header that's cut short doesn't take a code that has a TAF of its own" {
   expect offsets(feed) == [0, broken.size]
   expect forecast_in(feed.entries[1]) == decode(sound, today)
 }
+
+test "even AUTO is the airport if it has a TAF of its own" {
+  text = "TAF KBLV TAF AUTO 0718/0722 24010KT="
+  expect decode(text, today).header.station == "AUTO"
+  expect reports(decode(text, today)) == "0:heading 4:heading"
+
+  feed = feed_of([text])
+  expect offsets(feed) == [0, 9]
+  expect feed.entries[0].outcome == :problem(:no_valid_period)
+  expect forecast_in(feed.entries[1]).header.station == "AUTO"
+}
