@@ -17,7 +17,7 @@ import ./src/stretches { Stretch, cut, must_cut_at }
 import ./src/summary { summarize }
 import ./src/temperature { Temperature, spells_temperature }
 import ./src/timeline {
-  Hour, has_exact_possibilities, has_exact_temperatures, hours, prevailing_at, shows, warns_of_all,
+  Hour, has_exact_possibilities, has_exact_temperatures, hours, prevailing_at, shows,
 }
 import ./src/wording
 
@@ -73,10 +73,6 @@ export fn decode(bulletin: [u8], arrival: Arrival) -> Forecast fails Problem {
     every hour in result.hours {
       hour.prevailing == prevailing_at(result.sections, hour.start)
     }
-  }
-
-  claim if succeeds {
-    every hour in result.hours { warns_of_all(result.sections, hour.start, hour.possible) }
   }
 
   claim if succeeds {

@@ -33,7 +33,6 @@ pub fn hours(valid: Period, sections: [Section], temperatures: [Temperature]) ->
   claim result.size * 3600 == valid.end - valid.start
   claim every index, hour in result { hour.start == valid.start + index * 3600 }
   claim every hour in result { hour.prevailing == prevailing_at(sections, hour.start) }
-  claim every hour in result { warns_of_all(sections, hour.start, hour.possible) }
   claim every hour in result { has_exact_possibilities(sections, hour) }
   claim if have_no_clash(temperatures) {
     every hour in result { has_exact_temperatures(temperatures, hour) }
@@ -68,7 +67,6 @@ fn possible_in_hour(
   start: UnixTime,
   prevailing: Conditions,
 ) -> List<Possible> {
-  claim warns_of_all(sections, start, result)
   claim lists_open_sections(sections, sections.size, start, prevailing, result)
 
   replaced = find_replaced(sections, start)

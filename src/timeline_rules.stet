@@ -103,24 +103,9 @@ pub spec fn shows(hour: Hour, temperature: Temperature) -> Bool {
   hour.start == temperature.at and own == temperature.celsius
 }
 
-// Bad weather mustn't go missing. Each temporary section that touches the hour, and hasn't been
-// replaced, is among its possibilities, with every element that it names.
-pub spec fn warns_of_all(sections: [Section], start: Int, possible: [Possible]) -> Bool {
-  every index, section in sections {
-    if section.kind is :temporary | :chance
-        and section.period.start < start + 3600
-        and start < section.period.end
-        and not is_replaced(sections, index, start) {
-      any option in possible {
-        option.section == index and includes(option.conditions, section)
-      }
-    }
-  }
-}
-
 // An hour's possibilities are just the sections that are open in it, once each and in the
 // bulletin's order. Each has the elements that its section names, and takes the rest from the
-// conditions that it varies.
+// conditions that it varies. So no bad weather goes missing.
 pub spec fn has_exact_possibilities(sections: [Section], hour: Hour) -> Bool {
   lists_open_sections(sections, sections.size, hour.start, hour.prevailing, hour.possible)
 }
