@@ -6,7 +6,7 @@ import time { Date }
 import ./calendar { Period }
 import ./groups { Unread, Verdicts, has_no_overlap, is_at, listed_in, split, words_of }
 import ./header {
-  Header, Problem, gives_valid_period, has_plain_header, is_header_of, is_next_forecast,
+  Header, Problem, gives_valid_period, has_plain_header, is_header_of, starts_forecast_spec,
   plain_station_at, read_header, starts_forecast,
 }
 import ./sections { Section, are_sections_of, read_sections }
@@ -117,7 +117,7 @@ fn find_body_end(words: [[u8]], start: Size) -> Size {
 // visibility.
 pub fn starts_remarks(words: [[u8]], at: Size) -> Bool {
   require at < words.size
-  claim result == is_remark_start(words, at)
+  claim result == starts_remarks_spec(words, at)
 
   match words[at] {
     "AMD" | "COR" | "LAST" | "METWATCH" => true

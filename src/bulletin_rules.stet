@@ -47,10 +47,10 @@ spec fn is_body_of(
 spec fn ends_body(words: [[u8]], at: Int) -> Bool {
   opaque
   word = words.get(at) else return false
-  word == "=" or is_remark_start(words, at) or is_next_forecast(words, at)
+  word == "=" or starts_remarks_spec(words, at) or starts_forecast_spec(words, at)
 }
 
-pub spec fn is_remark_start(words: [[u8]], at: Int) -> Bool {
+pub spec fn starts_remarks_spec(words: [[u8]], at: Int) -> Bool {
   opaque
   word = words.get(at) else return false
   word is "AMD" | "COR" | "LAST" | "METWATCH"

@@ -137,7 +137,7 @@ pub fn read_valid_period(text: [u8], arrival: Date) -> Period? {
 
 // Whether the text has a period's shape, even if its numbers make no sense.
 pub fn looks_like_period(text: [u8]) -> Bool {
-  claim result == has_period_shape(text)
+  claim result == looks_like_period_spec(text)
 
   text.size == 9 and text[4] == '/' and is_digits(text[..4]) and is_digits(text[5..])
 }

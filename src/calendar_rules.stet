@@ -27,7 +27,7 @@ pub spec fn spells_hour(text: [u8], at: Int, start: Int) -> Bool {
 }
 
 // Four digits, a slash and four digits.
-pub spec fn has_period_shape(text: [u8]) -> Bool {
+pub spec fn looks_like_period_spec(text: [u8]) -> Bool {
   text.size == 9 and every at, c in text {
     if at == 4 { c == '/' } else { '0' <= c <= '9' }
   }

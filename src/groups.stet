@@ -32,7 +32,7 @@ pub fn split(bulletin: [u8]) -> List<Span> {
 
   // No byte is lost.
   claim every at, byte in bulletin {
-    is_space(byte) or any span in result { span.start <= at < span.end }
+    is_blank_spec(byte) or any span in result { span.start <= at < span.end }
   }
 
   var spans = List<Span>(), start: Size = 0
@@ -61,8 +61,8 @@ spec fn is_group(bulletin: [u8], span: Span) -> Bool {
     and (span.end == bulletin.size or is_break(bulletin[span.end]))
 }
 
-spec fn is_space(byte: u8) -> Bool { byte is 0..=32 | 127 }
-spec fn is_break(byte: u8) -> Bool { is_space(byte) or byte == '=' }
+spec fn is_blank_spec(byte: u8) -> Bool { byte is 0..=32 | 127 }
+spec fn is_break(byte: u8) -> Bool { is_blank_spec(byte) or byte == '=' }
 
 spec fn are_in_order(spans: [Span]) -> Bool {
   every later, span in spans {

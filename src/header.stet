@@ -4,12 +4,12 @@ part header_rules
 
 import time { Date }
 import ./calendar {
-  Period, UnixTime, Window, has_period_shape, is_digits, looks_like_period, read_valid_period,
+  Period, UnixTime, Window, looks_like_period_spec, is_digits, looks_like_period, read_valid_period,
   spells_minute, spells_period, spells_valid_period,
 }
 import ./conditions { Elements }
 import ./groups { Verdicts }
-import ./sections { is_marker, is_marker_piece }
+import ./sections { is_marker, is_marker_spec }
 import ./wind { Wind }
 
 pub data Header {
@@ -89,7 +89,7 @@ pub fn read_header(words: [[u8]], arrival: Date, edit verdicts: Verdicts) -> (He
   valid = read_valid_period(words[period_at], arrival) else fail :bad_valid_period
 
   // No other group so far could be taken for a period.
-  prove every at in 0..end { has_period_shape(words[at]) == (at == period_at) }
+  prove every at in 0..end { looks_like_period_spec(words[at]) == (at == period_at) }
 
   verdicts.reject(0, start, :heading)
   verdicts.accept(start, end)
@@ -121,7 +121,7 @@ pub fn lay_out(words: [[u8]], stray_at: Size? = none) -> Layout? {
   claim if result is some(layout) {
     Layout { start, station_at, issue_start, issue_end } = layout
     are_labels_and_time(words, station_at + 1, issue_start, issue_end, words.size, stray_at)
-      and every at in start..station_at { is_label_word(words[at]) }
+      and every at in start..station_at { is_label_spec(words[at]) }
   }
 
   issue_end = labels_start(words, stray_at)
@@ -149,7 +149,7 @@ pub fn find_stray_word(words: [[u8]]) -> Size? {
 
 // Whether this is AUTO, or a label with one letter or digit added.
 pub fn could_be_stray(word: [u8]) -> Bool {
-  claim result == has_stray_shape(word)
+  claim result == could_be_stray_spec(word)
 
   [a, b, c, d] = word else return false
   has_label =
@@ -160,7 +160,7 @@ pub fn could_be_stray(word: [u8]) -> Bool {
 // Whether another forecast starts at `at`. Some feeds leave out the = before it.
 pub fn starts_forecast(words: [[u8]], at: Size) -> Bool {
   require at < words.size
-  claim result == is_next_forecast(words, at)
+  claim result == starts_forecast_spec(words, at)
 
   if words[at] == "TAF" { return true }
   if parse_station(words[at]) is none or is_english(words[at]) { return false }
@@ -253,8 +253,8 @@ fn could_be_time(word: [u8]) -> Bool {
 // Returns where the run of labels at the end of these groups starts. A stray word counts as one.
 fn labels_start(words: [[u8]], stray_at: Size? = none) -> Size {
   claim result <= words.size
-  claim every at in result..words.size { is_label_word(words[at]) or stray_at == at }
-  claim result == 0 or not (is_label_word(words[result - 1]) or stray_at == result - 1)
+  claim every at in result..words.size { is_label_spec(words[at]) or stray_at == at }
+  claim result == 0 or not (is_label_spec(words[result - 1]) or stray_at == result - 1)
 
   var start = words.size
   while start > 0 and (is_label(words[start - 1]) or stray_at == start - 1) { start -= 1 }

@@ -6,7 +6,7 @@ part of header
 pub spec fn gives_valid_period(words: [[u8]], valid: Period, arrival: Date) -> Bool {
   any at, word in words {
     spells_valid_period(word, valid, arrival)
-      and every earlier in 0..at { not has_period_shape(words[earlier]) }
+      and every earlier in 0..at { not looks_like_period_spec(words[earlier]) }
   }
 }
 
@@ -46,7 +46,7 @@ pub spec fn is_header_of(header: Header, words: [[u8]], end: Int, reported: [Boo
     and header.is_amended == any at in 0..end { words[at] == "AMD" and not reported[at] }
     and header.is_corrected == any at in 0..end { words[at] == "COR" and not reported[at] }
     and any period_at in 0..end {
-      every at in 0..end { has_period_shape(words[at]) == (at == period_at) }
+      every at in 0..end { looks_like_period_spec(words[at]) == (at == period_at) }
         and not reported[period_at]
         and every at in period_at + 1..end { words[at] is "AMD" | "COR" }
     }
@@ -68,30 +68,30 @@ spec fn spells_issue_time(word: [u8], issued: Int, valid: Period) -> Bool {
 
 // A forecast is known by TAF, or by an airport code and a time that ends in Z. It's also known by a
 // code that means nothing else, with the rest of a header and a wind after it.
-pub spec fn is_next_forecast(words: [[u8]], at: Int) -> Bool {
+pub spec fn starts_forecast_spec(words: [[u8]], at: Int) -> Bool {
   opaque
   word = words.get(at) else return false
   if word == "TAF" { return true }
   next = words.get(at + 1) else return false
-  if not is_station(word) or is_english_word(word) { return false }
+  if not is_station(word) or is_english_spec(word) { return false }
   if next.size == 7 and next[6] == 'Z' and every c in next[..6] { '0' <= c <= '9' } { return true }
-  not is_marker_piece(word)
+  not is_marker_spec(word)
     and Elements.parse(word) is none
     and any period_at in at + 1..words.size - 1 {
-      has_period_shape(words[period_at])
+      looks_like_period_spec(words[period_at])
         and Wind.parse(words[period_at + 1]) is not none
         and every between in at + 1..period_at { is_label_or_time(words[between]) }
     }
 }
 
-pub spec fn is_english_word(word: [u8]) -> Bool {
+pub spec fn is_english_spec(word: [u8]) -> Bool {
   word is "TILL" | "THRU" | "FROM" | "NEXT" | "LAST" | "RISK"
 }
 
 // The time may be garbled, or in pieces.
 pub spec fn is_label_or_time(word: [u8]) -> Bool {
-  if has_period_shape(word) { return false }
-  is_label_word(word) or is_like_time(word) or word == "Z"
+  if looks_like_period_spec(word) { return false }
+  is_label_spec(word) or is_like_time(word) or word == "Z"
 }
 
 // A letter, and then three letters or digits.
@@ -109,7 +109,7 @@ pub spec fn is_stray_word(words: [[u8]], at: Int) -> Bool {
 
 // The code has a TAF before it, and the other groups up to `end` are labels and one issue time.
 pub spec fn is_stray_before(words: [[u8]], at: Int, end: Int) -> Bool {
-  0 <= at < end <= words.size and has_stray_shape(words[at]) and any code_at in 0..at {
+  0 <= at < end <= words.size and could_be_stray_spec(words[at]) and any code_at in 0..at {
     is_station(words[code_at])
       and follows_taf(words, code_at)
       and any issue_start in code_at + 1..=end {
@@ -123,15 +123,15 @@ pub spec fn is_stray_before(words: [[u8]], at: Int, end: Int) -> Bool {
 // Whether a TAF is among the labels straight before this group.
 pub spec fn follows_taf(words: [[u8]], at: Int) -> Bool {
   at <= words.size and any taf_at in 0..at {
-    words[taf_at] == "TAF" and every label in taf_at..at { is_label_word(words[label]) }
+    words[taf_at] == "TAF" and every label in taf_at..at { is_label_spec(words[label]) }
   }
 }
 
 // AUTO, or a label with one letter or digit added.
-spec fn has_stray_shape(word: [u8]) -> Bool {
+spec fn could_be_stray_spec(word: [u8]) -> Bool {
   word == "AUTO"
     or word.size == 4 and any at, c in word {
-      c is 'A'..='Z' | 'a'..='z' | '0'..='9' and is_label_word(word[..at] + word[at + 1..])
+      c is 'A'..='Z' | 'a'..='z' | '0'..='9' and is_label_spec(word[..at] + word[at + 1..])
     }
 }
 
@@ -147,7 +147,7 @@ pub spec fn are_labels_and_time(
   0 <= start <= issue_start <= issue_end <= end <= words.size
     and is_issue_time(words[issue_start..issue_end])
     and every at in start..end {
-      is_label_word(words[at]) or issue_start <= at < issue_end or stray_at == at
+      is_label_spec(words[at]) or issue_start <= at < issue_end or stray_at == at
     }
 }
 
@@ -169,7 +169,7 @@ spec fn is_like_time(word: [u8]) -> Bool {
 }
 
 pub spec fn is_period_or_nil(words: [[u8]], at: Int) -> Bool {
-  words.get(at) is some(word) and (word == "NIL" or has_period_shape(word))
+  words.get(at) is some(word) and (word == "NIL" or looks_like_period_spec(word))
 }
 
-pub spec fn is_label_word(word: [u8]) -> Bool { word is "TAF" | "AMD" | "COR" | "RTD" }
+pub spec fn is_label_spec(word: [u8]) -> Bool { word is "TAF" | "AMD" | "COR" | "RTD" }

@@ -3,7 +3,8 @@
 part sections_rules
 
 import ./calendar {
-  Period, Window, has_period_shape, is_digits, looks_like_period, spells_minute, spells_period,
+  Period, Window, looks_like_period_spec, is_digits, looks_like_period, spells_minute,
+  spells_period,
 }
 import ./conditions { Elements, Fact }
 import ./groups { Verdicts }
@@ -59,7 +60,7 @@ pub fn read_sections(
     invariant start <= end <= words.size and verdicts.differ_only_in(old verdicts, start, end)
     invariant end == words.size or starts_marker(words, end)
     invariant not follows_odds(words, start, end)
-    invariant end == start or not has_split_odds(words, end - 1)
+    invariant end == start or not starts_split_odds_spec(words, end - 1)
     invariant every place in places { place.end <= end }
     invariant places.size <= end + 1
     invariant are_placed(sections, places, words, start, valid, verdicts.reported()[..words.size])
@@ -185,7 +186,7 @@ fn is_four_digits(word: [u8]) -> Bool { word.size == 4 and is_digits(word) }
 // Whether a note or a section starts here, even one that can't be read. A period that follows no
 // keyword, or has letters run into it, shows that the keyword was garbled.
 pub fn is_marker(word: [u8]) -> Bool {
-  claim result == is_marker_piece(word)
+  claim result == is_marker_spec(word)
 
   is_odds(word)
     or is_change_keyword(word)
@@ -200,7 +201,7 @@ fn is_odds(word: [u8]) -> Bool {
 // Whether this group and the next are the odds of a TEMPO or INTER, with a stray space in them.
 fn starts_split_odds(words: [[u8]], at: Size) -> Bool {
   require at < words.size
-  claim result == has_split_odds(words, at)
+  claim result == starts_split_odds_spec(words, at)
 
   [first, rest, "TEMPO" | "INTER", ..] = words[at..] else return false
 
@@ -247,10 +248,10 @@ fn is_change_keyword(word: [u8]) -> Bool {
 
 // Whether the word is this keyword with anything in place of one character, or is a piece of it.
 fn resembles(word: [u8], keyword: [u8]) -> Bool {
-  claim result == is_slip_of(word, keyword)
+  claim result == resembles_spec(word, keyword)
 
   for at in 0..keyword.size {
-    invariant every tried in 0..at { not differs_only_at(word, keyword, tried) }
+    invariant every tried in 0..at { not matches_around(word, keyword, tried) }
 
     if word.starts_with(keyword[..at]) and word.ends_with(keyword[at + 1..]) { return true }
   }
@@ -276,7 +277,7 @@ fn next_marker(words: [[u8]], start: Size) -> Size {
 fn marker_end(words: [[u8]], start: Size) -> Size {
   require start < words.size
   claim start < result <= words.size
-  claim not follows_odds(words, start, result) and not has_split_odds(words, result - 1)
+  claim not follows_odds(words, start, result) and not starts_split_odds_spec(words, result - 1)
 
   // A sound marker is taken whole, and never as a part of another.
   claim every valid: Period {

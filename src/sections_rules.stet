@@ -138,7 +138,7 @@ spec fn miss_no_marker(
 spec fn is_sound_marker(words: [[u8]], marker: Int, first: Int, valid: Period) -> Bool {
   0 <= marker < first <= words.size
     and (marker == 0 or not words[marker - 1].starts_with("PROB"))
-    and (first == words.size or not has_period_shape(words[first]))
+    and (first == words.size or not looks_like_period_spec(words[first]))
     and any section: Section { spells_marker(words[marker..first], section, valid) }
 }
 
@@ -183,11 +183,11 @@ spec fn has_odds_shape(word: [u8]) -> Bool {
 spec fn follows_odds(words: [[u8]], start: Int, at: Int) -> Bool {
   0 <= start < at < words.size
     and words[at] is "TEMPO" | "INTER"
-    and (is_odds_piece(words[at - 1]) or (start <= at - 2 and has_split_odds(words, at - 2)))
+    and (is_odds_spec(words[at - 1]) or (start <= at - 2 and starts_split_odds_spec(words, at - 2)))
 }
 
 // Whether this group and the next are odds with a stray space in them, before a TEMPO or INTER.
-spec fn has_split_odds(words: [[u8]], at: Int) -> Bool {
+spec fn starts_split_odds_spec(words: [[u8]], at: Int) -> Bool {
   if not 0 <= at < words.size - 2 or words[at + 2] is not "TEMPO" | "INTER" { return false }
   (first, rest) = (words[at], words[at + 1])
   (0 < first.size < 6 and has_odds_shape(first + rest))
@@ -195,22 +195,22 @@ spec fn has_split_odds(words: [[u8]], at: Int) -> Bool {
     or (first == "PROB" and rest == "0")
 }
 
-spec fn is_odds_piece(word: [u8]) -> Bool {
-  word.starts_with("PROB") or is_slip_of(word, "PROB30") or is_slip_of(word, "PROB40")
+spec fn is_odds_spec(word: [u8]) -> Bool {
+  word.starts_with("PROB") or resembles_spec(word, "PROB30") or resembles_spec(word, "PROB40")
 }
 
 spec fn starts_marker(words: [[u8]], at: Int) -> Bool {
-  0 <= at < words.size and (is_marker_piece(words[at]) or has_split_odds(words, at))
+  0 <= at < words.size and (is_marker_spec(words[at]) or starts_split_odds_spec(words, at))
 }
 
 // Whether the group is part of a marker, sound or garbled, or starts a note. NOTES.md lists them.
-pub spec fn is_marker_piece(word: [u8]) -> Bool {
+pub spec fn is_marker_spec(word: [u8]) -> Bool {
   ends_in_time = word.size >= 7 and every c in word[word.size - 6..] { '0' <= c <= '9' }
-  (word.size >= 9 and has_period_shape(word[word.size - 9..]))
-    or is_odds_piece(word)
-    or is_slip_of(word, "TEMPO")
-    or is_slip_of(word, "INTER")
-    or is_slip_of(word, "BECMG")
+  (word.size >= 9 and looks_like_period_spec(word[word.size - 9..]))
+    or is_odds_spec(word)
+    or resembles_spec(word, "TEMPO")
+    or resembles_spec(word, "INTER")
+    or resembles_spec(word, "BECMG")
     or word is "FM" | "F" | "WND" | "RM" | "RK" | "RAK" | "RMA"
     or word is "QNH" | "Q" | "AFT" | "TIL" | "TILL" | "TL" | "BY" | "RISK"
     or (word.starts_with("FM") and any c in word { '0' <= c <= '9' })
@@ -218,13 +218,13 @@ pub spec fn is_marker_piece(word: [u8]) -> Bool {
 }
 
 // Whether the word is the keyword with anything in place of one letter, or is a piece of it.
-spec fn is_slip_of(word: [u8], keyword: [u8]) -> Bool {
+spec fn resembles_spec(word: [u8], keyword: [u8]) -> Bool {
   (word.size >= 2 and keyword.starts_with(word))
     or (word.size >= 3 and keyword.ends_with(word))
-    or any at in 0..keyword.size { differs_only_at(word, keyword, at) }
+    or any at in 0..keyword.size { matches_around(word, keyword, at) }
 }
 
-spec fn differs_only_at(word: [u8], keyword: [u8], at: Int) -> Bool {
+spec fn matches_around(word: [u8], keyword: [u8], at: Int) -> Bool {
   opaque
   0 <= at < keyword.size and word.starts_with(keyword[..at]) and word.ends_with(keyword[at + 1..])
 }
@@ -302,20 +302,20 @@ spec fn ends_pair(groups: [[u8]], at: Int) -> Bool {
 // Whether this group is four digits that may be a time, a pressure or the start of a split wind.
 spec fn is_other_number(groups: Groups, at: Int) -> Bool {
   word = groups.words.get(at) else return false
-  has_four_digits(word)
+  is_four_digits_spec(word)
     and ((at == 0 and groups.follow_label)
       or is_number_after_word(groups.words, at)
       or (groups.words.get(at + 1) is some(rest) and Wind.is_split(word, rest)))
 }
 
-spec fn has_four_digits(word: [u8]) -> Bool {
+spec fn is_four_digits_spec(word: [u8]) -> Bool {
   word.size == 4 and every c in word { '0' <= c <= '9' }
 }
 
 // Whether this group is four digits, straight after an unknown one that's made only of letters.
 spec fn is_number_after_word(groups: [[u8]], at: Int) -> Bool {
   0 < at < groups.size
-    and has_four_digits(groups[at])
+    and is_four_digits_spec(groups[at])
     and every c in groups[at - 1] { c is 'A'..='Z' | 'a'..='z' }
     and Elements.parse(groups[at - 1]) is none
 }

@@ -2,17 +2,17 @@
 
 part stretches_rules
 
-import ./bulletin { is_remark_start, starts_remarks }
-import ./calendar { Stamp, has_period_shape, is_stamp, looks_like_period, number_at }
+import ./bulletin { starts_remarks_spec, starts_remarks }
+import ./calendar { Stamp, looks_like_period_spec, is_stamp, looks_like_period, number_at }
 import ./conditions { Elements }
 import ./groups { split, words_of }
 import ./header {
   Layout, are_labels_and_time, could_be_stray, could_end_time, find_stray_word, follows_product,
-  follows_taf, has_taf, is_english, is_english_word, is_issuing_office, is_label, is_label_or_time,
-  is_label_word, is_next_forecast, is_period_or_nil, is_station, is_stray_word, is_wind_or_cloud,
-  lay_out, parse_station, starts_forecast,
+  follows_taf, has_taf, is_english, is_english_spec, is_issuing_office, is_label, is_label_or_time,
+  is_label_spec, starts_forecast_spec, is_period_or_nil, is_station, is_stray_word,
+  is_wind_or_cloud, lay_out, parse_station, starts_forecast,
 }
-import ./sections { is_marker, is_marker_piece }
+import ./sections { is_marker, is_marker_spec }
 
 // The bytes from `start` up to `end`.
 pub data Stretch { start: Size, end: Size } where start <= end
@@ -111,7 +111,7 @@ fn ends_heading(word: [u8]) -> Bool {
 // After an =, a header is known by its shape alone. Returns the index of its period or NIL, if the
 // group at `code_at` is its code, or could be a garbled one.
 fn find_header_end(words: [[u8]], code_at: Size) -> Size? {
-  claim if words.get(code_at) is some(code) and not is_label_word(code) {
+  claim if words.get(code_at) is some(code) and not is_label_spec(code) {
     (result is not none) == could_lead_header(words, code_at)
   }
 
@@ -135,7 +135,7 @@ fn find_header_end(words: [[u8]], code_at: Size) -> Size? {
 
 // Whether this is a day, an hour and a minute that could be real, and a Z.
 fn is_sound_time(word: [u8]) -> Bool {
-  claim result == is_sound_with_z(word)
+  claim result == is_sound_time_spec(word)
 
   digits = word.strip_suffix("Z") else return false
   digits.size == 6 and Stamp.parse(digits) is some(stamp) and 1 <= stamp.day <= 31
@@ -207,8 +207,8 @@ fn ends_header(words: [[u8]], at: Size) -> Bool {
 fn labels_end(words: [[u8]], start: Size) -> Size {
   require start <= words.size
   claim start <= result <= words.size
-  claim every at in start..result { is_label_word(words[at]) }
-  claim result == words.size or not is_label_word(words[result])
+  claim every at in start..result { is_label_spec(words[at]) }
+  claim result == words.size or not is_label_spec(words[result])
 
   var end = start
   while end < words.size and is_label(words[end]) { end += 1 }
