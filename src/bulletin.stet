@@ -72,7 +72,7 @@ pub fn Bulletin.read(text: [u8], arrival: Date) -> Bulletin fails Problem {
   body_end = find_body_end(words, body_start)
   sections = read_sections(words[..body_end], body_start, header.valid, edit verdicts)
   spec left = verdicts.reported()
-  spec strays = verdicts.unknown()
+  spec unknowns = verdicts.unknown()
   temperatures = read_temperatures(words[..body_end], body_start, header.valid, edit verdicts)
   read_tail(words, body_end, edit verdicts)
   spec reported = verdicts.reported()
@@ -83,7 +83,7 @@ pub fn Bulletin.read(text: [u8], arrival: Date) -> Bulletin fails Problem {
     body_start,
     header.valid,
     left[..body_end],
-    strays[..body_end],
+    unknowns[..body_end],
   )
   prove are_temperatures_of(
     temperatures,
@@ -91,7 +91,7 @@ pub fn Bulletin.read(text: [u8], arrival: Date) -> Bulletin fails Problem {
     body_start,
     body_end,
     header.valid,
-    strays,
+    unknowns,
     reported,
   )
   prove is_body_of(sections, temperatures, words[..body_end], body_start, header.valid, reported)

@@ -21,7 +21,7 @@ pub spec fn accounts_for_all(
   }
 }
 
-// Of the groups that the sections leave, the temperatures take some strays, and the rest are
+// Of the groups that the sections leave, the temperatures take some unknown ones, and the rest are
 // reported.
 spec fn is_body_of(
   sections: [Section],
@@ -33,12 +33,19 @@ spec fn is_body_of(
 ) -> Bool {
   opaque
   any left: List<Bool> {
-    any strays: List<Bool> {
+    any unknowns: List<Bool> {
       words.size <= left.size
-        and words.size <= strays.size
-        and are_sections_of(sections, words, start, valid, left[..words.size], strays[..words.size])
-        and are_temperatures_of(temperatures, words, start, words.size, valid, strays, reported)
-        and every at in start..words.size { strays[at] or reported[at] == left[at] }
+        and words.size <= unknowns.size
+        and are_sections_of(
+          sections,
+          words,
+          start,
+          valid,
+          left[..words.size],
+          unknowns[..words.size],
+        )
+        and are_temperatures_of(temperatures, words, start, words.size, valid, unknowns, reported)
+        and every at in start..words.size { unknowns[at] or reported[at] == left[at] }
     }
   }
 }

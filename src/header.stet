@@ -228,7 +228,7 @@ fn read_issue_time(groups: [[u8]], valid: Period) -> UnixTime? {
 }
 
 // Returns where the issue time at the end of these groups starts, or their size if there's none. A
-// stray space may have split it in two.
+// space may have split it in two.
 fn time_start(words: [[u8]]) -> Size {
   claim result <= words.size
 

@@ -65,7 +65,7 @@ pub fn read_sections(
     invariant places.size <= end + 1
     invariant are_placed(sections, places, words, start, valid, verdicts.reported()[..words.size])
     invariant leave_out_only_reported(places, start, end, verdicts.reported()[..words.size])
-    invariant have_strays(
+    invariant have_unknowns(
       places,
       words,
       start,
@@ -104,7 +104,7 @@ fn read_elements(words: [[u8]], start: Size, edit verdicts: Verdicts) -> Element
 
   claim verdicts.differ_only_in(old verdicts, start, words.size)
   claim are_read_from(result, groups, verdicts.reported()[start..words.size])
-  claim are_strays_of(
+  claim are_unknowns_of(
     groups,
     verdicts.reported()[start..words.size],
     verdicts.unknown()[start..words.size],
@@ -198,7 +198,7 @@ fn is_odds(word: [u8]) -> Bool {
   word.starts_with("PROB") or resembles(word, "PROB30") or resembles(word, "PROB40")
 }
 
-// Whether this group and the next are the odds of a TEMPO or INTER, with a stray space in them.
+// Whether this group and the next are the odds of a TEMPO or INTER, with a space in them.
 fn starts_split_odds(words: [[u8]], at: Size) -> Bool {
   require at < words.size
   claim result == starts_split_odds_spec(words, at)
@@ -256,7 +256,7 @@ fn resembles(word: [u8], keyword: [u8]) -> Bool {
     if word.starts_with(keyword[..at]) and word.ends_with(keyword[at + 1..]) { return true }
   }
 
-  // A stray space leaves two pieces. The PO of TEM PO is real weather, so the other has to tell.
+  // A space leaves two pieces. The PO of TEM PO is real weather, so the other has to tell.
   (word.size >= 2 and keyword.starts_with(word)) or (word.size >= 3 and keyword.ends_with(word))
 }
 

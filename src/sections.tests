@@ -46,12 +46,12 @@ test "a visibility may take two groups" {
   expect unread_of("1 BR 2") == "1:unknown 2:unknown"
 }
 
-test "a stray group is reported, and the rest of its section is read" {
+test "an unknown group is reported, and the rest of its section is read" {
   expect sections_of("27010KT XY7 4000 2000 RA") == sections_of("27010KT 4000 RA")
   expect unread_of("27010KT XY7 4000 2000 RA") == "XY7:unknown 2000:conflicting"
 }
 
-test "a stray word takes just one number with it" {
+test "an unknown word takes just one number with it" {
   expect sections_of("27010KT XYZ 4000 2000 RA") == sections_of("27010KT 2000 RA")
   expect unread_of("27010KT XYZ 4000 2000 RA") == "XYZ:unknown 4000:unknown"
 }
@@ -126,7 +126,7 @@ test "a second wind shows that a marker was lost" {
   expect unread_of("27010KT FEW020 18020KT OVC005") == "18020KT:bad_section OVC005:bad_section"
 }
 
-test "a wind that's only out of place, or only after a stray group, is read" {
+test "a wind that's only out of place, or only after an unknown group, is read" {
   expect sections_of(each("TSRA 27010KT FEW020", "XYZ 27010KT TSRA FEW020"))
     == sections_of("27010KT TSRA FEW020")
 }

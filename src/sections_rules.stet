@@ -1,6 +1,6 @@
 // How a forecast's sections stand to the groups that they were read from. `reported` says of each
-// group whether the sections left it unread. The caller is told of each of those, unless it's a
-// stray that turns out to be a temperature.
+// group whether the sections left it unread. The caller is told of each of those, unless it's an
+// unknown group that turns out to be a temperature.
 
 part of sections
 
@@ -25,13 +25,13 @@ pub spec fn are_sections_of(
   start: Int,
   valid: Period,
   reported: [Bool],
-  strays: [Bool],
+  unknowns: [Bool],
 ) -> Bool {
   opaque
   any places: List<Place> {
     are_placed(sections, places, words, start, valid, reported)
       and leave_out_only_reported(places, start, words.size, reported)
-      and have_strays(places, words, start, words.size, reported, strays)
+      and have_unknowns(places, words, start, words.size, reported, unknowns)
       and miss_no_marker(places, words, start, words.size, valid)
   }
 }
@@ -81,20 +81,20 @@ spec fn leave_out_only_reported(places: [Place], start: Int, end: Int, reported:
   }
 }
 
-// The strays are all among the sections' own groups, and so never in a note or a section that's
-// left out.
-spec fn have_strays(
+// The unknown groups are all among the sections' own groups, and so never in a note or a section
+// that's left out.
+spec fn have_unknowns(
   places: [Place],
   words: [[u8]],
   start: Int,
   end: Int,
   reported: [Bool],
-  strays: [Bool],
+  unknowns: [Bool],
 ) -> Bool {
   0 <= start
-    and end <= strays.size
+    and end <= unknowns.size
     and every at in start..end {
-      if strays[at] {
+      if unknowns[at] {
         any place in places { place.first <= at < place.end }
       }
     }
@@ -102,16 +102,21 @@ spec fn have_strays(
       Place { first, end: last, .. } = place
       first <= last <= words.size
         and last <= reported.size
-        and last <= strays.size
-        and are_strays_of(groups_in(words, first, last), reported[first..last], strays[first..last])
+        and last <= unknowns.size
+        and are_unknowns_of(
+          groups_in(words, first, last),
+          reported[first..last],
+          unknowns[first..last],
+        )
     }
 }
 
-// A section's strays are the groups that name no element, up to any wind that shows a lost marker.
-spec fn are_strays_of(groups: Groups, reported: [Bool], strays: [Bool]) -> Bool {
+// A section's unknown groups are those that name no element, up to any wind that shows a lost
+// marker.
+spec fn are_unknowns_of(groups: Groups, reported: [Bool], unknowns: [Bool]) -> Bool {
   opaque
-  groups.words.size == reported.size == strays.size and every at, is_stray in strays {
-    is_stray
+  groups.words.size == reported.size == unknowns.size and every at, is_unknown in unknowns {
+    is_unknown
       == (named_by(groups, at) is none
         and every earlier in 0..at { not (reported[earlier] and is_wind(groups, earlier)) })
   }

@@ -38,14 +38,14 @@ pub fn read_temperatures(
   edit verdicts: Verdicts,
 ) -> List<Temperature> {
   require start <= words.size <= verdicts.size()
-  spec strays = old verdicts.unknown()
+  spec unknowns = old verdicts.unknown()
 
   claim verdicts.differ_only_in(old verdicts, start, words.size)
   claim every at in start..words.size {
-    strays[at] or verdicts.reported()[at] == (old verdicts).reported()[at]
+    unknowns[at] or verdicts.reported()[at] == (old verdicts).reported()[at]
   }
 
-  claim are_temperatures_of(result, words, start, words.size, valid, strays, verdicts.reported())
+  claim are_temperatures_of(result, words, start, words.size, valid, unknowns, verdicts.reported())
   claim every found in result { found.at % 3600 == 0 }
 
   var temperatures = List<Temperature>()
@@ -58,7 +58,7 @@ pub fn read_temperatures(
       start,
       at,
       valid,
-      strays,
+      unknowns,
       verdicts.reported(),
     )
 

@@ -24,36 +24,36 @@ spec fn spells_degrees(tens: u8, ones: u8, degrees: Int) -> Bool {
   '0' <= tens <= '9' and '0' <= ones <= '9' and degrees == (Int(tens) - 48) * 10 + Int(ones) - 48
 }
 
-// Whether these are the temperatures of the groups from `start` up to `end`. `strays` says of each
-// group whether its section was kept and made nothing of it.
+// Whether these are the temperatures of the groups from `start` up to `end`. `unknowns` says of
+// each group whether its section was kept and made nothing of it.
 pub spec fn are_temperatures_of(
   temperatures: [Temperature],
   words: [[u8]],
   start: Int,
   end: Int,
   valid: Period,
-  strays: [Bool],
+  unknowns: [Bool],
   reported: [Bool],
 ) -> Bool {
   0 <= start <= end <= words.size
-    and end <= strays.size
+    and end <= unknowns.size
     and end <= reported.size
     and have_no_clash(temperatures)
-    // Each is written in a stray group that isn't reported.
+    // Each is written in an unknown group that isn't reported.
     and every temperature in temperatures {
       valid.start <= temperature.at < valid.end and any at in start..end {
-        strays[at] and not reported[at] and spells_temperature(words[at], temperature, valid)
+        unknowns[at] and not reported[at] and spells_temperature(words[at], temperature, valid)
       }
     }
-    // A stray that isn't reported is a temperature, and is among them.
+    // An unknown group that isn't reported is a temperature, and is among them.
     and every at in start..end {
-      if strays[at] and not reported[at] {
+      if unknowns[at] and not reported[at] {
         any temperature in temperatures { spells_temperature(words[at], temperature, valid) }
       }
     }
     and every at in start..end {
       every written: Temperature {
-        if strays[at] and not reported[at] and spells_temperature(words[at], written, valid) {
+        if unknowns[at] and not reported[at] and spells_temperature(words[at], written, valid) {
           temperatures.has(written)
         }
       }
@@ -61,11 +61,13 @@ pub spec fn are_temperatures_of(
     // One for an hour of the forecast is reported just when another has come first.
     and every at in start..end {
       every written: Temperature {
-        if strays[at]
+        if unknowns[at]
             and spells_temperature(words[at], written, valid)
             and valid.start <= written.at < valid.end {
           reported[at] == any earlier in start..at {
-            strays[earlier] and not reported[earlier] and vies_with(words[earlier], written, valid)
+            unknowns[earlier]
+              and not reported[earlier]
+              and vies_with(words[earlier], written, valid)
           }
         }
       }

@@ -40,7 +40,7 @@ pub fn Wind.parse(group: [u8]) -> Wind? {
   Wind { degrees, knots, gust_knots: top_knots, is_off_scale }
 }
 
-// Whether these are a wind with a stray space before one of its digits, as 1801 and 5KT are.
+// Whether these are a wind with a space before one of its digits, as 1801 and 5KT are.
 pub fn Wind.is_split(first: [u8], rest: [u8]) -> Bool {
   rest.first() is some('0'..='9') and Wind.parse(concat([first, rest])) is not none
 }

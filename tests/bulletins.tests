@@ -80,7 +80,7 @@ test "an Australian bulletin, whose showers run on past the from section" {
   ]
 }
 
-test "a stray group is reported wherever it is" {
+test "an unknown group is reported wherever it is" {
   text = each(american, russian, australian)
   words = text.words().list()
   at = each(0..=words.size)

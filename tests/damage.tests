@@ -104,8 +104,8 @@ test "a slip in a marker's keyword and another in its time put no group in anoth
     for garbled in garblings(keyword) {
       marker = concat([garbled, slip.applied_to(time)])
       opening = decode(concat([before, marker, " ", part.groups]), arrival).sections[0]
-      strays = part.groups.words().filter(group => holds(opening.elements, group))
-      expect (marker.utf8_lossy(), strays.size) == (marker.utf8_lossy(), 0)
+      leaked = part.groups.words().filter(group => holds(opening.elements, group))
+      expect (marker.utf8_lossy(), leaked.size) == (marker.utf8_lossy(), 0)
     }
   }
 }

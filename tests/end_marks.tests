@@ -40,7 +40,7 @@ table Piece    | text: Str {
   no_period    | "TEMPO SN"
   too_late     | "FM072200 8000"
   backward     | "BECMG 0721/0719 BR"
-  stray        | "NNNN"
+  unknown      | "NNNN"
   next_by_taf  | "TAF EGKK"
   next_by_time | "EGKK 071700Z"
   next_by_wind | "EGKK 0718/0722 20005KT"

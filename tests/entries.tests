@@ -86,7 +86,7 @@ test "no slip in one forecast hides or changes a sound one after it" {
     expect entries.flat_map(entry => copy text[entry.offset..][..entry.size]) == text
     expect entries.all(entry => entry.outcome == decoded_alone(text, entry))
 
-    // With a stray byte in place of its =, EGLC NIL= is no more than two groups of a heading.
+    // With a wrong byte in place of its =, EGLC NIL= is no more than two groups of a heading.
     is_heading = text.starts_with("EGLC NIL") and text[8] > ' ' and not text[8..10].has('=')
     heading = [0, 5].map(offset => Unread { offset, size: 4, reason: :heading })
     expect forecast_in(entries[entries.size - 1])

@@ -39,7 +39,7 @@ test "odds that a space has split are reported with their section, whatever come
 }
 
 test "a temporary section is kept after any other unread group" {
-  (stray, reason) = each(
+  (groups, reason) = each(
     ("XYZ", "unknown"),
     ("30", "unknown"),
     ("P", "unknown"),
@@ -50,9 +50,9 @@ test "a temporary section is kept after any other unread group" {
     ("PROB 30 XYZ", "bad_section"),
     ("PRO30 0718/0720", "bad_section"),
   )
-  rest = " {stray} TEMPO 0718/0720 3000 TSRA="
+  rest = " {groups} TEMPO 0718/0720 3000 TSRA="
   expect forecast(rest).sections == forecast(" TEMPO 0718/0720 3000 TSRA=").sections
-  expect unread(rest) == all_for(reason, stray)
+  expect unread(rest) == all_for(reason, groups)
 }
 
 test "garbled odds cost no other kind of section" {
