@@ -9,6 +9,7 @@ import ./header {
   Header, Problem, gives_valid_period, has_plain_header, is_header_of, starts_forecast_spec,
   plain_station_at, read_header, starts_forecast,
 }
+import ./markers { starts_remarks, starts_remarks_spec }
 import ./sections { Section, are_sections_of, read_sections }
 import ./temperature {
   Temperature, are_temperatures_of, have_no_clash, read_temperatures, spells_temperature,
@@ -111,24 +112,6 @@ fn find_body_end(words: [[u8]], start: Size) -> Size {
   }
 
   words.size
-}
-
-// Remarks have to be set aside, since a time in one, as in AMD NOT SKED AFT 0200, would read as a
-// visibility.
-pub fn starts_remarks(words: [[u8]], at: Size) -> Bool {
-  require at < words.size
-  claim result == starts_remarks_spec(words, at)
-
-  match words[at] {
-    "AMD" | "COR" | "LAST" | "METWATCH" => true
-    "R" | "RM" => at + 1 < words.size and words[at + 1] == "K"
-    // These are as likely to be a garbled RA, so they end only their own section.
-    "RK" | "RAK" | "RMA" => false
-    // A remark costs the rest of the forecast, so RMK may have just one slip. RASK has two.
-    "MK" | [_, 'M', 'K'] | ['R', _, 'K'] | ['R', 'M', _] => true
-    ['R', _, 'M', 'K'] | ['R', 'M', _, 'K'] => true
-    word => word.starts_with("RMK") or word.ends_with("RMK")
-  }
 }
 
 // Accounts for the groups from `start` on, which come after the last section.

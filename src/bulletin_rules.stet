@@ -56,22 +56,3 @@ spec fn ends_body(words: [[u8]], at: Int) -> Bool {
   word = words.get(at) else return false
   word == "=" or starts_remarks_spec(words, at) or starts_forecast_spec(words, at)
 }
-
-pub spec fn starts_remarks_spec(words: [[u8]], at: Int) -> Bool {
-  opaque
-  word = words.get(at) else return false
-  word is "AMD" | "COR" | "LAST" | "METWATCH"
-    or word.starts_with("RMK")
-    or word.ends_with("RMK")
-    or (is_one_slip_from(word, "RMK") and word is not "RM" | "RK" | "RAK" | "RMA")
-    or (word is "R" | "RM" and words.get(at + 1) is some("K"))
-}
-
-// Whether the word is the keyword with one byte lost, changed or added.
-spec fn is_one_slip_from(word: [u8], keyword: [u8]) -> Bool {
-  added = word.size - keyword.size
-  -1 <= added <= 1 and any at in 0..max(word.size, keyword.size) {
-    word.starts_with(keyword[..at])
-      and word.ends_with(keyword[if added == 1 { at } else { at + 1 }..])
-  }
-}

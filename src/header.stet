@@ -9,7 +9,7 @@ import ./calendar {
 }
 import ./conditions { Elements }
 import ./groups { Verdicts }
-import ./sections { is_marker, is_marker_spec }
+import ./markers { is_marker, is_marker_spec }
 import ./wind { Wind }
 
 pub data Header {

@@ -8,6 +8,10 @@ import ./calendar {
 }
 import ./conditions { Elements, Fact }
 import ./groups { Verdicts }
+import ./markers {
+  are_odds_and_keyword, is_marker, is_marker_spec, is_odds_spec, parse_percent, spells_odds,
+  starts_split_odds, starts_split_odds_spec,
+}
 import ./visibility { Visibility }
 import ./wind { Wind }
 
@@ -183,83 +187,6 @@ fn starts_with_word_and_number(words: [[u8]]) -> Bool {
 
 fn is_four_digits(word: [u8]) -> Bool { word.size == 4 and is_digits(word) }
 
-// Whether a note or a section starts here, even one that can't be read. A period that follows no
-// keyword, or has letters run into it, shows that the keyword was garbled.
-pub fn is_marker(word: [u8]) -> Bool {
-  claim result == is_marker_spec(word)
-
-  is_odds(word)
-    or is_change_keyword(word)
-    or looks_like_period(word.last_items(9))
-    or starts_note(word)
-}
-
-fn is_odds(word: [u8]) -> Bool {
-  word.starts_with("PROB") or resembles(word, "PROB30") or resembles(word, "PROB40")
-}
-
-// Whether this group and the next are the odds of a TEMPO or INTER, with a space in them.
-fn starts_split_odds(words: [[u8]], at: Size) -> Bool {
-  require at < words.size
-  claim result == starts_split_odds_spec(words, at)
-
-  [first, rest, "TEMPO" | "INTER", ..] = words[at..] else return false
-
-  // The space may be in place of a character. Anywhere else in PROB30 or PROB40, that leaves a last
-  // piece which is_odds knows.
-  if (first, rest) is ("PRO", "30" | "40") | ("PROB", "0") { return true }
-  if not 0 < first.size < 6 or first.size + rest.size != 6 { return false }
-  var joined = copy first
-  joined.extend(rest)
-  parse_percent(joined) is not none
-}
-
-// Whether the rest of the section is free text, whose words and numbers could pass for groups.
-fn starts_note(word: [u8]) -> Bool {
-  match word {
-    // Military forecasts end a section with a note such as WND 27015KT AFT 0720.
-    "WND" => true
-    // The pressure or the time that follows would read as a visibility.
-    "QNH" | "Q" | "AFT" | "TIL" | "TILL" | "TL" | "BY" => true
-    // What's only a risk would otherwise prevail.
-    "RISK" => true
-    // These may be a garbled RMK.
-    "RM" | "RK" | "RAK" | "RMA" => true
-    else => false
-  }
-}
-
-fn is_change_keyword(word: [u8]) -> Bool {
-  // Airports such as FMEE begin with FM too.
-  is_from = word is "F" | "FM" or (word.starts_with("FM") and word.any(c => c.is_digit()))
-
-  // The letters before a from section's time may be wrong, or run into the group before. Six digits
-  // alone are an icing or turbulence group.
-  is_garbled_from = word.size >= 7
-    and is_digits(word[word.size - 6..])
-    and (word.size <= 8 or word[word.size - 7] == 'M')
-
-  is_from
-    or is_garbled_from
-    or resembles(word, "BECMG")
-    or resembles(word, "TEMPO")
-    or resembles(word, "INTER")
-}
-
-// Whether the word is this keyword with anything in place of one character, or is a piece of it.
-fn resembles(word: [u8], keyword: [u8]) -> Bool {
-  claim result == resembles_spec(word, keyword)
-
-  for at in 0..keyword.size {
-    invariant every tried in 0..at { not matches_around(word, keyword, tried) }
-
-    if word.starts_with(keyword[..at]) and word.ends_with(keyword[at + 1..]) { return true }
-  }
-
-  // A space leaves two pieces. The PO of TEM PO is real weather, so the other has to tell.
-  (word.size >= 2 and keyword.starts_with(word)) or (word.size >= 3 and keyword.ends_with(word))
-}
-
 fn next_marker(words: [[u8]], start: Size) -> Size {
   require start <= words.size
   claim start <= result <= words.size
@@ -295,12 +222,6 @@ fn marker_end(words: [[u8]], start: Size) -> Size {
   if end < words.size and looks_like_period(words[end]) { end + 1 } else { end }
 }
 
-// A temporary section stands or falls with its odds, since without them it would look too sure.
-fn are_odds_and_keyword(first: [u8], second: [u8]) -> Bool {
-  if second is "TEMPO" | "INTER" { return is_odds(first) }
-  first.starts_with("PROB") and is_change_keyword(second)
-}
-
 // Returns the section that this marker opens, with no elements yet.
 fn parse_marker(marker: [[u8]], valid: Period) -> Section? {
   claim if result is some(section) { spells_marker(marker, section, valid) }
@@ -327,11 +248,4 @@ fn parse_from(word: [u8], valid: Period) -> Section? {
 fn during(kind: Kind, percent: u8?, word: [u8], valid: Period) -> Section? {
   period = try Window.around(valid.start).read_period(word)
   if period.overlaps(valid) { Section { kind, period, percent } } else { none }
-}
-
-fn parse_percent(word: [u8]) -> u8? {
-  claim every percent: u8 { (result == percent) == spells_odds(word, percent) }
-
-  digits = try word.strip_prefix("PROB")
-  if digits.size == 2 { u8.of(try digits.parse_digits(10)) } else { none }
 }

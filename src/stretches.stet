@@ -2,7 +2,6 @@
 
 part stretches_rules
 
-import ./bulletin { starts_remarks_spec, starts_remarks }
 import ./calendar { Stamp, looks_like_period_spec, is_stamp, looks_like_period, number_at }
 import ./conditions { Elements }
 import ./groups { split, words_of }
@@ -12,7 +11,7 @@ import ./header {
   is_label_spec, starts_forecast_spec, is_period_or_nil, is_station, is_stray_word,
   is_wind_or_cloud, lay_out, parse_station, starts_forecast,
 }
-import ./sections { is_marker, is_marker_spec }
+import ./markers { is_marker, is_marker_spec, starts_remarks, starts_remarks_spec }
 
 // The bytes from `start` up to `end`.
 pub data Stretch { start: Size, end: Size } where start <= end
