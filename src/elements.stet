@@ -22,11 +22,9 @@ pub fn read_elements(words: [[u8]], start: Size, edit verdicts: Verdicts) -> Ele
     verdicts.unknown()[start..words.size],
   )
 
-  follows_label = words.get(start - 1) is some("AMD" | "COR")
   var elements = Elements {}, next = start, has_read = false, has_skipped = false
   while next < words.size {
     invariant start <= next <= words.size and not ends_pair(groups.words, next - start)
-    invariant not is_number_after_word(groups.words, next - start)
     invariant verdicts.differ_only_in(old verdicts, start, next)
     invariant are_read_up_to(elements, groups, verdicts.reported()[start..words.size], next - start)
     invariant has_read == has_verdict(verdicts.reported()[start..words.size], next - start, false)
@@ -41,7 +39,12 @@ pub fn read_elements(words: [[u8]], start: Size, edit verdicts: Verdicts) -> Ele
     }
 
     at = next
-    (named, size) = parse_element(words[at..], follows_label and at == start)
+    (named, size) = if is_other_number(words, start, at, verdicts) {
+      (none, 1)
+    } else {
+      parse_element(words[at..])
+    }
+
     prove named_by(groups, at - start) == named and named_by(groups, at - start + size - 1) == named
     next = at + size
     more = named else {
@@ -69,7 +72,7 @@ pub fn read_elements(words: [[u8]], start: Size, edit verdicts: Verdicts) -> Ele
 }
 
 // Returns what the first of these groups names, and how many of them that takes.
-fn parse_element(words: [[u8]], follows_label: Bool) -> (Elements?, Size) {
+fn parse_element(words: [[u8]]) -> (Elements?, Size) {
   require not words.is_empty()
   claim 1 <= result.1 <= words.size
 
@@ -77,20 +80,24 @@ fn parse_element(words: [[u8]], follows_label: Bool) -> (Elements?, Size) {
     return (Elements { visibility }, 2)
   }
 
-  // Four digits may be a correction's time, as in COR 1830, or part of a wind, as in 1801 5KT.
-  if is_four_digits(words[0])
-      and (follows_label or (words.size >= 2 and Wind.is_split(words[0], words[1]))) {
-    return (none, 1)
-  }
-
-  // The number after an unknown word may be a pressure or a time, as in QFE 0998 or AT 1900.
-  named = Elements.parse(words[0])
-  if named is none and starts_with_word_and_number(words) { (none, 2) } else { (named, 1) }
+  (Elements.parse(words[0]), 1)
 }
 
-fn starts_with_word_and_number(words: [[u8]]) -> Bool {
-  [word, number, ..] = words else return false
-  word.all(c => c.is_letter()) and is_four_digits(number)
+// Whether this group is four digits that may not be a visibility. Its section's groups begin at
+// `start`, and those before it already have their verdicts.
+fn is_other_number(words: [[u8]], start: Size, at: Size, verdicts: Verdicts) -> Bool {
+  require start <= at < words.size <= verdicts.size()
+
+  if not is_four_digits(words[at]) { return false }
+
+  // It may be part of a wind, as in 1801 5KT.
+  if words.get(at + 1) is some(rest) and Wind.is_split(words[at], rest) { return true }
+
+  // It may be a correction's time, as in COR 1830.
+  if at == start { return words.get(at - 1) is some("AMD" | "COR") }
+
+  // After an unknown word, it may be a pressure or a time, as in QFE 0998 or AT 1900.
+  verdicts.is_unknown(at - 1) and words[at - 1].all(c => c.is_letter())
 }
 
 fn is_four_digits(word: [u8]) -> Bool { word.size == 4 and is_digits(word) }

@@ -69,7 +69,7 @@ spec fn has_verdict(reported: [Bool], count: Int, is_reported: Bool) -> Bool {
 spec fn named_by(groups: Groups, at: Int) -> Elements? {
   opaque
   words = groups.words
-  if not 0 <= at < words.size or is_other_number(groups, at) { return none }
+  if not 0 <= at < words.size or is_other_number_spec(groups, at) { return none }
   if at + 1 < words.size and Visibility.parse_pair(words[at], words[at + 1]) is some(visibility) {
     return Elements { visibility }
   }
@@ -95,7 +95,7 @@ spec fn ends_pair(groups: [[u8]], at: Int) -> Bool {
 }
 
 // Whether this group is four digits that may be a time, a pressure or the start of a split wind.
-spec fn is_other_number(groups: Groups, at: Int) -> Bool {
+spec fn is_other_number_spec(groups: Groups, at: Int) -> Bool {
   word = groups.words.get(at) else return false
   is_four_digits_spec(word)
     and ((at == 0 and groups.follow_label)
