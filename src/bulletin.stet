@@ -6,9 +6,10 @@ import time { Date }
 import ./calendar { Period }
 import ./groups { Unread, Verdicts, has_no_overlap, is_at, listed_in, split, words_of }
 import ./header {
-  Header, Problem, gives_valid_period, has_plain_header, is_header_of, starts_forecast_spec,
-  plain_station_at, read_header, starts_forecast,
+  Header, Problem, gives_valid_period, has_plain_header, is_header_of, plain_station_at,
+  read_header,
 }
+import ./header_shape { starts_forecast, starts_forecast_spec }
 import ./markers { starts_remarks, starts_remarks_spec }
 import ./sections { Section, are_sections_of, read_sections }
 import ./temperature {

@@ -3,7 +3,7 @@
 part sections_rules
 
 import ./calendar {
-  Period, Window, looks_like_period_spec, looks_like_period, spells_minute, spells_period,
+  Period, Window, looks_like_period, looks_like_period_spec, spells_minute, spells_period,
 }
 import ./conditions { Elements }
 import ./elements { are_read_from, are_unknowns_of, groups_in, read_elements }

@@ -1,0 +1,256 @@
+// Knows a header by its shape: labels, an airport's code, more labels and an issue time, and then a
+// valid period or NIL, as in TAF AMD KJFK 311730Z 3118/0124.
+
+part header_shape_rules
+
+import ./calendar {
+  Stamp, is_digits, is_stamp, looks_like_period, looks_like_period_spec, number_at,
+}
+import ./conditions { Elements }
+import ./heading { is_issuing_office }
+import ./markers { is_marker, is_marker_spec, starts_remarks, starts_remarks_spec }
+import ./wind { Wind }
+
+// Where a header's first group, its airport and its issue time are.
+pub data Layout { start: Size, station_at: Size, issue_start: Size, issue_end: Size }
+  where start <= station_at < issue_start <= issue_end
+
+// Returns the index of the valid period, or of the NIL that stands in for it.
+pub fn find_valid_period(words: [[u8]]) -> Size? {
+  claim if result is some(at) { at < words.size }
+
+  at = try words.find_where(word => looks_like_period(word) or word is "NIL" | "=")
+  if words[at] == "=" { return none }
+
+  // RISK starts a note, but not in the place where a header has its airport.
+  if words[..at] is ["RISK"] | [.., "TAF" | "AMD" | "COR" | "RTD", "RISK"] { return at }
+
+  belongs_to_section = at > 0 and is_marker(words[at - 1]) and not could_be_time(words[at - 1])
+  if belongs_to_section { none } else { at }
+}
+
+// Works backward through the groups before a valid period, passing over any stray word.
+pub fn lay_out(words: [[u8]], stray_at: Size? = none) -> Layout? {
+  claim if result is some(layout) {
+    Layout { start, station_at, issue_start, issue_end } = layout
+    are_labels_and_time(words, station_at + 1, issue_start, issue_end, words.size, stray_at)
+      and every at in start..station_at { is_label_spec(words[at]) }
+  }
+
+  issue_end = labels_start(words, stray_at)
+  issue_start = time_start(words[..issue_end])
+  station_at = try Size.of(labels_start(words[..issue_start], stray_at) - 1)
+  Layout { start: labels_start(words[..station_at]), station_at, issue_start, issue_end }
+}
+
+// Finds a header's stray word, as in TAF EGLL CORR 071700Z, in the groups before its valid period.
+pub fn find_stray_word(words: [[u8]]) -> Size? {
+  claim if result is some(at) { is_stray_before(words, at, words.size) }
+
+  at = try words.find_last_where(could_be_stray)
+  Layout { start, station_at, .. } = try lay_out(words, at)
+  if at <= station_at or words[station_at + 1..at].any(could_be_stray) { return none }
+  if parse_station(words[station_at]) is none or not has_taf(words[start..station_at]) {
+    return none
+  }
+
+  // A code with a TAF of its own is a sound forecast's, which a header that's cut short mustn't
+  // hide.
+  has_own_taf = has_taf(words[labels_start(words[..at])..at])
+  if has_own_taf and parse_station(words[at]) is not none { none } else { at }
+}
+
+// Whether another forecast starts at `at`. Some feeds leave out the = before it.
+pub fn starts_forecast(words: [[u8]], at: Size) -> Bool {
+  require at < words.size
+  claim result == starts_forecast_spec(words, at)
+
+  if words[at] == "TAF" { return true }
+  if parse_station(words[at]) is none or is_english(words[at]) { return false }
+  if words.get(at + 1) is some(issued)
+      and issued.size == 7
+      and issued[6] == 'Z'
+      and is_digits(issued[..6]) {
+    return true
+  }
+
+  // A garbled keyword such as TMPO, or the SHRA before a lost one, has a period after it too. So
+  // may a word in a remark, but then no wind follows.
+  if is_marker(words[at]) or Elements.parse(words[at]) is not none { return false }
+  for next in at + 1..words.size - 1 {
+    if looks_like_period(words[next]) { return Wind.parse(words[next + 1]) is not none }
+    if not is_label(words[next]) and not could_end_time(words[next]) { return false }
+  }
+
+  false
+}
+
+// Whether this is the airport code of a forecast, even with no TAF before it.
+pub fn is_forecast_code(words: [[u8]], at: Size) -> Bool {
+  claim if result { at < words.size and is_station(words[at]) }
+  claim if is_known_by_code(words, at) and is_station(words[at]) { result }
+
+  if not is_code(words, at) or is_english(words[at]) or is_issuing_office(words, at) {
+    return false
+  }
+
+  if starts_forecast(words, at) { return true }
+  words.get(at - 1) is some("=")
+    and (words.get(at + 1) is some("NIL") or has_taf(words[at..times_end(words, at)]))
+}
+
+// After an =, a header is known by its shape alone. Returns the index of its period or NIL, if the
+// group at `code_at` is its code, or could be a garbled one.
+pub fn find_header_end(words: [[u8]], code_at: Size) -> Size? {
+  claim if words.get(code_at) is some(code) and not is_label_spec(code) {
+    (result is not none) == could_lead_header(words, code_at)
+  }
+
+  claim if result is some(end) {
+    code_at < end and is_period_or_nil(words, end) and no_header_starts_in(words, code_at + 1, end)
+  }
+
+  code = try words.get(code_at)
+
+  // These show that the = came early, and that the same forecast goes on.
+  if code == "=" or is_marker(code) or is_english(code) or starts_remarks(words, code_at) {
+    return none
+  }
+
+  end = labels_and_times_end(words, code_at + 1)
+  if not ends_header(words, end) { return none }
+  Layout { station_at, issue_start, issue_end, .. } = try lay_out(words[..end])
+  has_sound_time = words[issue_start..issue_end] is [issued] and is_sound_time(issued)
+  if station_at == code_at and (is_code(words, code_at) or has_sound_time) { end } else { none }
+}
+
+// Steps over the code at `code_at`, if there is one. If labels and times lead from it to a period
+// or NIL, it steps over those too, since a TAF or a stray word among them starts no forecast.
+pub fn times_end(words: [[u8]], code_at: Size) -> Size {
+  claim if code_at < words.size and is_station(words[code_at]) {
+    code_at < result <= words.size
+  } else {
+    result == code_at
+  }
+
+  claim if result > code_at + 1 {
+    is_period_or_nil(words, result) and no_header_starts_in(words, code_at + 1, result)
+  }
+
+  if not is_code(words, code_at) { return code_at }
+  at = labels_and_times_end(words, code_at + 1)
+  if ends_header(words, at) { return at }
+  if at < words.size and could_be_stray(words[at]) {
+    end = labels_and_times_end(words, at + 1)
+    if ends_header(words, end) and find_stray_word(words[..end]) == at {
+      prove is_stray_word(words, at) and not follows_taf(words, at)
+      prove every other in code_at..end { words[other] != "=" }
+      prove every other in code_at + 1..=end { other == at or not is_station(words[other]) }
+      return end
+    }
+  }
+
+  code_at + 1
+}
+
+fn ends_header(words: [[u8]], at: Size) -> Bool {
+  words.get(at) is some(word) and (looks_like_period(word) or word == "NIL")
+}
+
+// Returns where the run of labels and times from `start` ends. A period isn't one of those.
+fn labels_and_times_end(words: [[u8]], start: Size) -> Size {
+  require start <= words.size
+  claim start <= result <= words.size
+  claim every at in start..result { is_label_or_time(words[at]) }
+  claim result == words.size or not is_label_or_time(words[result])
+
+  for at in start..words.size {
+    word = words[at]
+    if looks_like_period(word) or not (is_label(word) or could_end_time(word)) { return at }
+  }
+
+  words.size
+}
+
+// Returns where the run of labels from `start` ends.
+pub fn labels_end(words: [[u8]], start: Size) -> Size {
+  require start <= words.size
+  claim start <= result <= words.size
+  claim every at in start..result { is_label_spec(words[at]) }
+  claim result == words.size or not is_label_spec(words[result])
+
+  var end = start
+  while end < words.size and is_label(words[end]) { end += 1 }
+  end
+}
+
+// Returns where the run of labels at the end of these groups starts. A stray word counts as one.
+fn labels_start(words: [[u8]], stray_at: Size? = none) -> Size {
+  claim result <= words.size
+  claim every at in result..words.size { is_label_spec(words[at]) or stray_at == at }
+  claim result == 0 or not (is_label_spec(words[result - 1]) or stray_at == result - 1)
+
+  var start = words.size
+  while start > 0 and (is_label(words[start - 1]) or stray_at == start - 1) { start -= 1 }
+  start
+}
+
+// Returns where the issue time at the end of these groups starts, or their size if there's none. A
+// space may have split it in two.
+fn time_start(words: [[u8]]) -> Size {
+  claim result <= words.size
+
+  match words {
+    [.., first, rest] if is_split_time(first, rest) => words.size - 2
+    [.., last] if could_be_time(last) => words.size - 1
+    else => words.size
+  }
+}
+
+fn is_split_time(first: [u8], rest: [u8]) -> Bool {
+  is_digits(first) and could_end_time(rest) and first.size + rest.size <= 7
+}
+
+fn could_end_time(word: [u8]) -> Bool { could_be_time(word) or word == "Z" }
+
+// Its first byte may be garbled, if it's too long to be an airport code such as K1G4.
+fn could_be_time(word: [u8]) -> Bool {
+  (word.size >= 1 and word[0].is_digit()) or (word.size >= 6 and word[1].is_digit())
+}
+
+// Whether this is a day, an hour and a minute that could be real, and a Z.
+fn is_sound_time(word: [u8]) -> Bool {
+  claim result == is_sound_time_spec(word)
+
+  digits = word.strip_suffix("Z") else return false
+  digits.size == 6 and Stamp.parse(digits) is some(stamp) and 1 <= stamp.day <= 31
+}
+
+fn is_code(words: [[u8]], at: Size) -> Bool {
+  at < words.size and parse_station(words[at]) is not none
+}
+
+pub fn parse_station(word: [u8]) -> Text? {
+  claim (result is not none) == is_station(word)
+  claim if result is some(station) { station.bytes == word }
+
+  is_code = word.size == 4 and word[0].is_letter() and word.all(c => c.is_letter() or c.is_digit())
+  if is_code { try word.utf8() } else { none }
+}
+
+// Notes and remarks put these before a time, where they'd pass for an airport code.
+fn is_english(word: [u8]) -> Bool { word is "TILL" | "THRU" | "FROM" | "NEXT" | "LAST" | "RISK" }
+
+// Whether this is AUTO, or a label with one letter or digit added.
+fn could_be_stray(word: [u8]) -> Bool {
+  claim result == could_be_stray_spec(word)
+
+  [a, b, c, d] = word else return false
+  has_label =
+    is_label([b, c, d]) or is_label([a, c, d]) or is_label([a, b, d]) or is_label([a, b, c])
+  word == "AUTO" or (has_label and word.all(byte => byte.is_letter() or byte.is_digit()))
+}
+
+pub fn has_taf(words: [[u8]]) -> Bool { words.any(word => word == "TAF") }
+
+fn is_label(word: [u8]) -> Bool { word is "TAF" | "AMD" | "COR" | "RTD" }
