@@ -9,7 +9,7 @@ import ./calendar {
 }
 import ./groups { Verdicts }
 import ./header_shape {
-  Layout, find_stray_word, find_valid_period, has_taf, is_station, lay_out, parse_station,
+  Layout, find_stray_word, find_valid_period, has_taf, is_code, is_code_spec, lay_out,
 }
 import ./heading { is_issuing_office, is_wind_or_cloud }
 
@@ -111,6 +111,13 @@ pub fn read_header(words: [[u8]], arrival: Date, edit verdicts: Verdicts) -> (He
 
   if end < words.size and words[end] == "CNL" { fail :canceled(header) }
   (header, end)
+}
+
+fn parse_station(word: [u8]) -> Text? {
+  claim (result is not none) == is_code_spec(word)
+  claim if result is some(station) { station.bytes == word }
+
+  if is_code(word) { try word.utf8() } else { none }
 }
 
 fn read_issue_time(groups: [[u8]], valid: Period) -> UnixTime? {

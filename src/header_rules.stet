@@ -56,7 +56,7 @@ spec fn is_in_header(word: [u8], header: Header) -> Bool {
   word is "TAF" | "RTD"
     or (word == "AMD" and header.is_amended)
     or (word == "COR" and header.is_corrected)
-    or (is_station(word) and word == header.station.bytes)
+    or (is_code_spec(word) and word == header.station.bytes)
     or (header.issued is some(issued) and spells_issue_time(word, issued, header.valid))
     or spells_period(word, header.valid, header.valid.start)
 }

@@ -50,14 +50,12 @@ pub fn find_stray_word(words: [[u8]]) -> Size? {
   at = try words.find_last_where(could_be_stray)
   Layout { start, station_at, .. } = try lay_out(words, at)
   if at <= station_at or words[station_at + 1..at].any(could_be_stray) { return none }
-  if parse_station(words[station_at]) is none or not has_taf(words[start..station_at]) {
-    return none
-  }
+  if not is_code(words[station_at]) or not has_taf(words[start..station_at]) { return none }
 
   // A code with a TAF of its own is a sound forecast's, which a header that's cut short mustn't
   // hide.
   has_own_taf = has_taf(words[labels_start(words[..at])..at])
-  if has_own_taf and parse_station(words[at]) is not none { none } else { at }
+  if has_own_taf and is_code(words[at]) { none } else { at }
 }
 
 // Whether another forecast starts at `at`. Some feeds leave out the = before it.
@@ -66,7 +64,7 @@ pub fn starts_forecast(words: [[u8]], at: Size) -> Bool {
   claim result == starts_forecast_spec(words, at)
 
   if words[at] == "TAF" { return true }
-  if parse_station(words[at]) is none or is_english(words[at]) { return false }
+  if not is_code(words[at]) or is_english(words[at]) { return false }
   if words.get(at + 1) is some(issued)
       and issued.size == 7
       and issued[6] == 'Z'
@@ -77,83 +75,97 @@ pub fn starts_forecast(words: [[u8]], at: Size) -> Bool {
   // A garbled keyword such as TMPO, or the SHRA before a lost one, has a period after it too. So
   // may a word in a remark, but then no wind follows.
   if is_marker(words[at]) or Elements.parse(words[at]) is not none { return false }
-  for next in at + 1..words.size - 1 {
-    if looks_like_period(words[next]) { return Wind.parse(words[next + 1]) is not none }
-    if not is_label(words[next]) and not could_end_time(words[next]) { return false }
-  }
-
-  false
+  [period, wind, ..] = words[labels_and_times_end(words, at + 1)..] else return false
+  looks_like_period(period) and Wind.parse(wind) is not none
 }
 
-// Whether this is the airport code of a forecast, even with no TAF before it.
-pub fn is_forecast_code(words: [[u8]], at: Size) -> Bool {
-  claim if result { at < words.size and is_station(words[at]) }
-  claim if is_known_by_code(words, at) and is_station(words[at]) { result }
+// If a feed has a header at `start`, returns the first group that could start another. Any labels
+// run from `start` up to `code_at`. A TAF or a stray word inside a header starts no second one.
+pub fn skip_header(words: [[u8]], start: Size, code_at: Size) -> Size? {
+  require start <= code_at <= words.size
+  proved require code_at == words.size or not is_label_spec(words[code_at])
+  claim if is_header_start(words, start, code_at) { result is not none }
+  claim if result is some(next) {
+    start < next and code_at <= next <= words.size and no_header_starts_in(words, code_at + 1, next)
+  }
 
-  if not is_code(words, at) or is_english(words[at]) or is_issuing_office(words, at) {
+  claim if result is some(next) and next > code_at { words[next - 1] != "=" }
+  claim if result is some(next) and next > code_at {
+    is_period_or_nil_spec(words, next) or (next == code_at + 1 and is_code_spec(words[code_at]))
+  }
+
+  is_after_taf = has_taf(words[start..code_at])
+  has_code = words.get(code_at) is some(code) and is_code(code)
+  if has_code and (is_after_taf or is_forecast_code(words, code_at)) {
+    // If the rest of the header is broken, the next may start straight after its code.
+    return find_header_end(words, code_at) else (code_at + 1)
+  }
+
+  if words.get(start - 1) is some("=") and could_lead_header(words, code_at) {
+    return find_header_end(words, code_at)
+  }
+
+  // A TAF starts a header even with no code after it.
+  if is_after_taf { code_at } else { none }
+}
+
+// Whether a feed takes this code for a forecast's airport, even with no TAF before it.
+fn is_forecast_code(words: [[u8]], at: Size) -> Bool {
+  require at < words.size
+  proved require is_code_spec(words[at])
+  claim if is_known_by_code(words, at) and is_code_spec(words[at]) { result }
+
+  if is_english(words[at]) or is_issuing_office(words, at) { return false }
+  if starts_forecast(words, at) { return true }
+  words.get(at - 1) is some("=")
+    and (words.get(at + 1) is some("NIL")
+      or (find_header_end(words, at) is some(end) and has_taf(words[at..end])))
+}
+
+// After an =, a header is known by its shape alone. Says whether the group at `at` is the code of
+// such a header, or could be a garbled one.
+fn could_lead_header(words: [[u8]], at: Size) -> Bool {
+  claim if words.get(at) is some(code) and not is_label_spec(code) {
+    result == could_lead_header_spec(words, at)
+  }
+
+  code = words.get(at) else return false
+
+  // These show that the = came early, and that the same forecast goes on.
+  if code == "=" or is_marker(code) or is_english(code) or starts_remarks(words, at) {
     return false
   }
 
-  if starts_forecast(words, at) { return true }
-  words.get(at - 1) is some("=")
-    and (words.get(at + 1) is some("NIL") or has_taf(words[at..times_end(words, at)]))
-}
-
-// After an =, a header is known by its shape alone. Returns the index of its period or NIL, if the
-// group at `code_at` is its code, or could be a garbled one.
-pub fn find_header_end(words: [[u8]], code_at: Size) -> Size? {
-  claim if words.get(code_at) is some(code) and not is_label_spec(code) {
-    (result is not none) == could_lead_header(words, code_at)
-  }
-
-  claim if result is some(end) {
-    code_at < end and is_period_or_nil(words, end) and no_header_starts_in(words, code_at + 1, end)
-  }
-
-  code = try words.get(code_at)
-
-  // These show that the = came early, and that the same forecast goes on.
-  if code == "=" or is_marker(code) or is_english(code) or starts_remarks(words, code_at) {
-    return none
-  }
-
-  end = labels_and_times_end(words, code_at + 1)
-  if not ends_header(words, end) { return none }
-  Layout { station_at, issue_start, issue_end, .. } = try lay_out(words[..end])
+  end = find_header_end(words, at) else return false
+  Layout { station_at, issue_start, issue_end, .. } = lay_out(words[..end]) else return false
   has_sound_time = words[issue_start..issue_end] is [issued] and is_sound_time(issued)
-  if station_at == code_at and (is_code(words, code_at) or has_sound_time) { end } else { none }
+  station_at == at and (is_code(code) or has_sound_time)
 }
 
-// Steps over the code at `code_at`, if there is one. If labels and times lead from it to a period
-// or NIL, it steps over those too, since a TAF or a stray word among them starts no forecast.
-pub fn times_end(words: [[u8]], code_at: Size) -> Size {
-  claim if code_at < words.size and is_station(words[code_at]) {
-    code_at < result <= words.size
-  } else {
-    result == code_at
+// Returns the index of the period or NIL that labels, times and any stray word lead to from a code.
+fn find_header_end(words: [[u8]], code_at: Size) -> Size? {
+  require code_at < words.size
+  proved require not is_label_spec(words[code_at]) and words[code_at] != "="
+  claim if result is some(end) {
+    code_at < end
+      and is_period_or_nil_spec(words, end)
+      and words[end - 1] != "="
+      and no_header_starts_in(words, code_at + 1, end)
   }
 
-  claim if result > code_at + 1 {
-    is_period_or_nil(words, result) and no_header_starts_in(words, code_at + 1, result)
-  }
-
-  if not is_code(words, code_at) { return code_at }
   at = labels_and_times_end(words, code_at + 1)
-  if ends_header(words, at) { return at }
-  if at < words.size and could_be_stray(words[at]) {
-    end = labels_and_times_end(words, at + 1)
-    if ends_header(words, end) and find_stray_word(words[..end]) == at {
-      prove is_stray_word(words, at) and not follows_taf(words, at)
-      prove every other in code_at..end { words[other] != "=" }
-      prove every other in code_at + 1..=end { other == at or not is_station(words[other]) }
-      return end
-    }
-  }
+  if is_period_or_nil(words, at) { return at }
+  if at == words.size or not could_be_stray(words[at]) { return none }
 
-  code_at + 1
+  end = labels_and_times_end(words, at + 1)
+  if not is_period_or_nil(words, end) or find_stray_word(words[..end]) != at { return none }
+  prove is_stray_word(words, at) and not follows_taf(words, at)
+  prove every other in code_at..end { words[other] != "=" }
+  prove every other in code_at + 1..=end { other == at or not is_code_spec(words[other]) }
+  end
 }
 
-fn ends_header(words: [[u8]], at: Size) -> Bool {
+fn is_period_or_nil(words: [[u8]], at: Size) -> Bool {
   words.get(at) is some(word) and (looks_like_period(word) or word == "NIL")
 }
 
@@ -226,16 +238,10 @@ fn is_sound_time(word: [u8]) -> Bool {
   digits.size == 6 and Stamp.parse(digits) is some(stamp) and 1 <= stamp.day <= 31
 }
 
-fn is_code(words: [[u8]], at: Size) -> Bool {
-  at < words.size and parse_station(words[at]) is not none
-}
+pub fn is_code(word: [u8]) -> Bool {
+  claim result == is_code_spec(word)
 
-pub fn parse_station(word: [u8]) -> Text? {
-  claim (result is not none) == is_station(word)
-  claim if result is some(station) { station.bytes == word }
-
-  is_code = word.size == 4 and word[0].is_letter() and word.all(c => c.is_letter() or c.is_digit())
-  if is_code { try word.utf8() } else { none }
+  word.size == 4 and word[0].is_letter() and word.all(c => c.is_letter() or c.is_digit())
 }
 
 // Notes and remarks put these before a time, where they'd pass for an airport code.

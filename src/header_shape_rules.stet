@@ -8,7 +8,7 @@ pub spec fn is_header_start(words: [[u8]], start: Int, code_at: Int) -> Bool {
     and not is_label_spec(words[start - 1])
     and every at in start..code_at { is_label_spec(words[at]) }
     and (is_known_by_taf_or_code(words, start, code_at)
-      or (words[start - 1] == "=" and could_lead_header(words, code_at)))
+      or (words[start - 1] == "=" and could_lead_header_spec(words, code_at)))
 }
 
 pub spec fn no_header_starts_in(words: [[u8]], first: Int, end: Int) -> Bool {
@@ -19,7 +19,7 @@ pub spec fn no_header_starts_in(words: [[u8]], first: Int, end: Int) -> Bool {
 
 spec fn is_known_by_taf_or_code(words: [[u8]], start: Int, code_at: Int) -> Bool {
   0 <= start <= code_at < words.size
-    and is_station(words[code_at])
+    and is_code_spec(words[code_at])
     and (any at in start..code_at { words[at] == "TAF" }
       or (is_known_by_code(words, code_at) and not is_stray_word(words, code_at)))
 }
@@ -31,7 +31,7 @@ pub spec fn starts_forecast_spec(words: [[u8]], at: Int) -> Bool {
   word = words.get(at) else return false
   if word == "TAF" { return true }
   next = words.get(at + 1) else return false
-  if not is_station(word) or is_english_spec(word) { return false }
+  if not is_code_spec(word) or is_english_spec(word) { return false }
   if next.size == 7 and next[6] == 'Z' and every c in next[..6] { '0' <= c <= '9' } { return true }
   not is_marker_spec(word)
     and Elements.parse(word) is none
@@ -52,18 +52,18 @@ spec fn is_known_by_code(words: [[u8]], at: Int) -> Bool {
 
 // Whether any labels and issue time lead from this group to a period or NIL. If it isn't a code, it
 // needs a sound issue time, and it can't be one that has another meaning after an early =.
-spec fn could_lead_header(words: [[u8]], at: Int) -> Bool {
+spec fn could_lead_header_spec(words: [[u8]], at: Int) -> Bool {
   opaque
   word = words.get(at) else return false
   if word == "=" or is_label_spec(word) { return false }
   not (is_marker_spec(word) or is_english_spec(word) or starts_remarks_spec(words, at))
     and any end in at + 1..words.size {
-      is_period_or_nil(words, end)
+      is_period_or_nil_spec(words, end)
         and every between in at + 1..end { not looks_like_period_spec(words[between]) }
         and any issue_start in at + 1..=end {
           any issue_end in issue_start..=end {
             are_labels_and_time(words, at + 1, issue_start, issue_end, end, none)
-              and (is_station(word)
+              and (is_code_spec(word)
                 or (issue_end == issue_start + 1 and is_sound_time_spec(words[issue_start])))
           }
         }
@@ -73,14 +73,14 @@ spec fn could_lead_header(words: [[u8]], at: Int) -> Bool {
 // Whether this group is a stray word, which is between a header's code and its period or NIL.
 spec fn is_stray_word(words: [[u8]], at: Int) -> Bool {
   any end in 0..words.size {
-    is_period_or_nil(words, end) and is_stray_before(words, at, end)
+    is_period_or_nil_spec(words, end) and is_stray_before(words, at, end)
   }
 }
 
 // The code has a TAF before it, and the other groups up to `end` are labels and one issue time.
 spec fn is_stray_before(words: [[u8]], at: Int, end: Int) -> Bool {
   0 <= at < end <= words.size and could_be_stray_spec(words[at]) and any code_at in 0..at {
-    is_station(words[code_at])
+    is_code_spec(words[code_at])
       and follows_taf(words, code_at)
       and any issue_start in code_at + 1..=end {
         any issue_end in issue_start..=end {
@@ -113,7 +113,7 @@ spec fn are_labels_and_time(
     }
 }
 
-pub spec fn is_period_or_nil(words: [[u8]], at: Int) -> Bool {
+pub spec fn is_period_or_nil_spec(words: [[u8]], at: Int) -> Bool {
   words.get(at) is some(word) and (word == "NIL" or looks_like_period_spec(word))
 }
 
@@ -145,7 +145,7 @@ spec fn is_sound_time_spec(word: [u8]) -> Bool {
 }
 
 // A letter, and then three letters or digits.
-pub spec fn is_station(word: [u8]) -> Bool {
+pub spec fn is_code_spec(word: [u8]) -> Bool {
   word.size == 4
     and every at, c in word { c is 'A'..='Z' | 'a'..='z' or (at > 0 and c is '0'..='9') }
 }

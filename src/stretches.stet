@@ -6,8 +6,7 @@ import ./calendar { looks_like_period, looks_like_period_spec }
 import ./conditions { Elements }
 import ./groups { split, words_of }
 import ./header_shape {
-  find_header_end, has_taf, is_forecast_code, is_header_start, is_period_or_nil, labels_end,
-  no_header_starts_in, times_end,
+  is_header_start, is_period_or_nil_spec, labels_end, no_header_starts_in, skip_header,
 }
 import ./heading { follows_product, is_wind_or_cloud }
 
@@ -63,8 +62,9 @@ fn find_later_forecasts(words: [[u8]]) -> List<Size> {
   var starts = List<Size>(), at: Size = 0, is_in_heading = true
   while at < words.size {
     invariant every start in starts { start < at }
-    invariant if is_in_heading and not is_period_or_nil(words, at) {
-      every earlier in 0..min(at, words.size) { not is_sign_of_forecast(words[earlier]) }
+    invariant if is_in_heading { words.get(at - 1) is not some("=") }
+    invariant if is_in_heading and not is_period_or_nil_spec(words, at) {
+      every earlier in 0..min(at, words.size) { not is_sign_of_forecast_spec(words[earlier]) }
     }
 
     invariant every start in 0..at {
@@ -79,17 +79,14 @@ fn find_later_forecasts(words: [[u8]]) -> List<Size> {
       if is_later_forecast(words, at, code) { code == code_at }
     }
 
-    if words.get(at - 1) is some("=") and find_header_end(words, code_at) is some(end) {
-      starts.push(at)
-      at = end
-    } else if has_taf(words[at..code_at]) or is_forecast_code(words, code_at) {
+    if skip_header(words, at, code_at) is some(next) {
       if not is_in_heading { starts.push(at) }
 
       // A heading's office passes for a forecast if its time has a Z.
       if at < code_at or not follows_product(words, at) { is_in_heading = false }
-      at = times_end(words, code_at)
+      at = next
     } else {
-      if code_at < words.size and ends_heading(words[code_at]) { is_in_heading = false }
+      if code_at < words.size and is_sign_of_forecast(words[code_at]) { is_in_heading = false }
       at = code_at + 1
     }
   }
@@ -99,8 +96,8 @@ fn find_later_forecasts(words: [[u8]]) -> List<Size> {
 
 // The first forecast may not be known by its start, as in EGLC NIL=. Taken for a heading, it would
 // hide the second.
-fn ends_heading(word: [u8]) -> Bool {
-  claim (result or word == "TAF") == is_sign_of_forecast(word)
+fn is_sign_of_forecast(word: [u8]) -> Bool {
+  claim result == is_sign_of_forecast_spec(word)
 
-  word is "=" | "NIL" | "CNL" or looks_like_period(word) or is_wind_or_cloud(word)
+  word is "TAF" | "NIL" | "CNL" | "=" or looks_like_period(word) or is_wind_or_cloud(word)
 }
