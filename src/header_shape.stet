@@ -15,18 +15,22 @@ import ./wind { Wind }
 pub data Layout { start: Size, station_at: Size, issue_start: Size, issue_end: Size }
   where start <= station_at < issue_start <= issue_end
 
-// Returns the index of the valid period, or of the NIL that stands in for it.
+// Returns the index of the first header's valid period, or of the NIL that stands in for it.
 pub fn find_valid_period(words: [[u8]]) -> Size? {
   claim if result is some(at) { at < words.size }
 
   at = try words.find_where(word => looks_like_period(word) or word is "NIL" | "=")
-  if words[at] == "=" { return none }
+  if words[at] == "=" or ends_with_marker(words[..at]) { none } else { at }
+}
 
-  // RISK starts a note, but not in the place where a header has its airport.
-  if words[..at] is ["RISK"] | [.., "TAF" | "AMD" | "COR" | "RTD", "RISK"] { return at }
-
-  belongs_to_section = at > 0 and is_marker(words[at - 1]) and not could_be_time(words[at - 1])
-  if belongs_to_section { none } else { at }
+// Whether a period after these groups would be a section's or a note's. An issue time may look like
+// a marker, and so does RISK, which is a code where a header has its airport.
+fn ends_with_marker(words: [[u8]]) -> Bool {
+  match words {
+    [] | ["RISK"] => false
+    [.., before, "RISK"] => not is_label(before)
+    [.., last] => is_marker(last) and not could_be_time(last)
+  }
 }
 
 // Works backward through the groups before a valid period, passing over any stray word.
