@@ -64,53 +64,79 @@ pub fn read_header(words: [[u8]], arrival: Date, edit verdicts: Verdicts) -> (He
   claim if succeeds { verdicts.differ_only_in(old verdicts, 0, result.1) }
   claim if succeeds { is_header_of(result.0, words, result.1, verdicts.reported()) }
 
-  // A feed's own heading may come first, and may look like an airport and a time. So the header is
-  // found by its valid period, and read backward from there.
+  site = find_header(words)
+  station = parse_station(words[site.layout.station_at]) else fail :no_station
+  if refusal(words, site, station) is some(problem) { fail problem }
+
+  header = parse_header(words, site, station, arrival) else fail :bad_valid_period
+  if words.get(site.end) is some("CNL") { fail :canceled(header) }
+
+  // No other group so far could be taken for a period.
+  prove every at in 0..site.end { looks_like_period_spec(words[at]) == (at == site.period_at) }
+
+  record_verdicts(site, header, edit verdicts)
+  prove not verdicts.reported()[site.period_at]
+  prove every at in site.period_at + 1..site.end { words[at] is "AMD" | "COR" }
+  (header, site.end)
+}
+
+// Where a bulletin's first header is written. Any AMD or COR after its period runs up to `end`.
+data Site { layout: Layout, stray_at: Size?, period_at: Size, end: Size }
+  where layout.issue_end <= period_at < end and (stray_at else 0) < period_at
+
+// A feed's own heading may come first, and may look like an airport and a time. So the header is
+// found by its valid period, and laid out backward from there.
+fn find_header(words: [[u8]]) -> Site fails Problem {
+  claim if succeeds { result.end <= words.size }
+
   period_at = find_valid_period(words) else fail :no_valid_period
   stray_at = find_stray_word(words[..period_at])
-  layout = lay_out(words[..period_at], stray_at)
-
-  // A plain header has just its issue time between its airport and its period.
-  prove if has_plain_header(words, arrival) { period_at == plain_station_at(words) + 2 }
-  prove if has_plain_header(words, arrival) { layout?.station_at == period_at - 2 }
-
-  Layout { start, station_at, issue_start, issue_end } = layout else fail :no_station
-  station = parse_station(words[station_at]) else fail :no_station
-  if is_issuing_office(words, station_at) { fail :no_station }
-
-  // If the real valid period was garbled, this one may be a remark's, as in NOT SKED 0100/0103.
-  is_labeled = has_taf(words[start..period_at])
-  if not is_labeled and words[..start].any(is_wind_or_cloud) { fail :no_valid_period }
+  layout = lay_out(words[..period_at], stray_at) else fail :no_station
 
   var end = period_at + 1
   while end < words.size and words[end] is "AMD" | "COR" { end += 1 }
-  is_missing = words[period_at] == "NIL" or (end < words.size and words[end] == "NIL")
-  if is_missing { fail :missing(station) }
+  Site { layout, stray_at, period_at, end }
+}
 
-  valid = read_valid_period(words[period_at], arrival) else fail :bad_valid_period
+// Says why this header gives no forecast, whatever its times are.
+fn refusal(words: [[u8]], site: Site, station: Str) -> Problem? {
+  require site.end <= words.size
 
-  // No other group so far could be taken for a period.
-  prove every at in 0..end { looks_like_period_spec(words[at]) == (at == period_at) }
+  Site { layout, period_at, end, .. } = site
+  if is_issuing_office(words, layout.station_at) { return :no_station }
 
-  verdicts.reject(0, start, :heading)
-  verdicts.accept(start, end)
-  if stray_at is some(at) { verdicts.reject(at, at + 1, :unknown) }
+  // If the real valid period was garbled, this one may be a remark's, as in NOT SKED 0100/0103.
+  is_labeled = has_taf(words[layout.start..period_at])
+  if not is_labeled and words[..layout.start].any(is_wind_or_cloud) { return :no_valid_period }
 
-  issued = read_issue_time(words[issue_start..issue_end], valid)
-  if issued is none { verdicts.reject(issue_start, issue_end, :unknown) }
-  prove not verdicts.reported()[period_at]
-  prove every at in period_at + 1..end { words[at] is "AMD" | "COR" }
+  is_missing = words[period_at] == "NIL" or words.get(end) is some("NIL")
+  if is_missing { :missing(station) } else { none }
+}
 
-  header = Header {
+// Returns none if the valid period can't be read.
+fn parse_header(words: [[u8]], site: Site, take station: Text, arrival: Date) -> Header? {
+  require site.end <= words.size
+
+  Layout { start, issue_start, issue_end, .. } = site.layout
+  valid = try read_valid_period(words[site.period_at], arrival)
+  Header {
     station,
-    issued,
+    issued: read_issue_time(words[issue_start..issue_end], valid),
     valid,
-    is_amended: words[start..end].any(word => word == "AMD"),
-    is_corrected: words[start..end].any(word => word == "COR"),
+    is_amended: words[start..site.end].any(word => word == "AMD"),
+    is_corrected: words[start..site.end].any(word => word == "COR"),
   }
+}
 
-  if end < words.size and words[end] == "CNL" { fail :canceled(header) }
-  (header, end)
+// The header's groups are understood, apart from a stray word and an issue time that's garbled.
+fn record_verdicts(site: Site, header: Header, edit verdicts: Verdicts) {
+  require site.end <= verdicts.size()
+
+  Layout { start, issue_start, issue_end, .. } = site.layout
+  verdicts.reject(0, start, :heading)
+  verdicts.accept(start, site.end)
+  if site.stray_at is some(at) { verdicts.reject(at, at + 1, :unknown) }
+  if header.issued is none { verdicts.reject(issue_start, issue_end, :unknown) }
 }
 
 fn parse_station(word: [u8]) -> Text? {
