@@ -100,16 +100,14 @@ pub fn skip_header(words: [[u8]], start: Size, code_at: Size) -> Size? {
 
   is_after_taf = has_taf(words[start..code_at])
   has_code = words.get(code_at) is some(code) and is_code(code)
-  if has_code and (is_after_taf or is_forecast_code(words, code_at)) {
-    // If the rest of the header is broken, the next may start straight after its code.
-    return find_header_end(words, code_at) else (code_at + 1)
-  }
+  has_airport = (has_code and is_after_taf)
+    or (words.get(start - 1) is some("=") and could_lead_header(words, code_at))
+    or (has_code and is_forecast_code(words, code_at))
 
-  if words.get(start - 1) is some("=") and could_lead_header(words, code_at) {
-    return find_header_end(words, code_at)
-  }
+  // If the rest of the header is broken, the next may start straight after its airport.
+  if has_airport { return find_header_end(words, code_at) else (code_at + 1) }
 
-  // A TAF starts a header even with no code after it.
+  // A TAF starts a header even with no airport after it.
   if is_after_taf { code_at } else { none }
 }
 
