@@ -87,6 +87,11 @@ fn parse_element(words: [[u8]]) -> (Elements?, Size) {
 // `start`, and those before it already have their verdicts.
 fn is_other_number(words: [[u8]], start: Size, at: Size, verdicts: Verdicts) -> Bool {
   require start <= at < words.size <= verdicts.size()
+  spec groups = groups_in(words, start, words.size)
+
+  claim if at == start or verdicts.unknown()[at - 1] == (named_by(groups, at - start - 1) is none) {
+    result == is_other_number_spec(groups, at - start)
+  }
 
   if not is_four_digits(words[at]) { return false }
 

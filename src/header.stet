@@ -65,6 +65,11 @@ pub fn read_header(words: [[u8]], arrival: Date, edit verdicts: Verdicts) -> (He
   claim if succeeds { is_header_of(result.0, words, result.1, verdicts.reported()) }
 
   site = find_header(words)
+
+  // A plain header has just its issue time between its airport and its period.
+  prove if has_plain_header(words, arrival) { site.period_at == plain_station_at(words) + 2 }
+  prove if has_plain_header(words, arrival) { site.layout.station_at == site.period_at - 2 }
+
   station = parse_station(words[site.layout.station_at]) else fail :no_station
   if refusal(words, site, station) is some(problem) { fail problem }
 
@@ -76,7 +81,6 @@ pub fn read_header(words: [[u8]], arrival: Date, edit verdicts: Verdicts) -> (He
 
   record_verdicts(site, header, edit verdicts)
   prove not verdicts.reported()[site.period_at]
-  prove every at in site.period_at + 1..site.end { words[at] is "AMD" | "COR" }
   (header, site.end)
 }
 
@@ -87,7 +91,10 @@ data Site { layout: Layout, stray_at: Size?, period_at: Size, end: Size }
 // A feed's own heading may come first, and may look like an airport and a time. So the header is
 // found by its valid period, and laid out backward from there.
 fn find_header(words: [[u8]]) -> Site fails Problem {
-  claim if succeeds { result.end <= words.size }
+  claim if succeeds {
+    result.end <= words.size
+      and every at in result.period_at + 1..result.end { words[at] is "AMD" | "COR" }
+  }
 
   period_at = find_valid_period(words) else fail :no_valid_period
   stray_at = find_stray_word(words[..period_at])

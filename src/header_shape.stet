@@ -93,6 +93,7 @@ pub fn skip_header(words: [[u8]], start: Size, code_at: Size) -> Size? {
     start < next and code_at <= next <= words.size and no_header_starts_in(words, code_at + 1, next)
   }
 
+  // It stops just after the code, or at the header's period or NIL, and never just after an =.
   claim if result is some(next) and next > code_at { words[next - 1] != "=" }
   claim if result is some(next) and next > code_at {
     is_period_or_nil_spec(words, next) or (next == code_at + 1 and is_code_spec(words[code_at]))
@@ -115,7 +116,7 @@ pub fn skip_header(words: [[u8]], start: Size, code_at: Size) -> Size? {
 fn is_forecast_code(words: [[u8]], at: Size) -> Bool {
   require at < words.size
   proved require is_code_spec(words[at])
-  claim if is_known_by_code(words, at) and is_code_spec(words[at]) { result }
+  claim if is_known_by_code(words, at) { result }
 
   if is_english(words[at]) or is_issuing_office(words, at) { return false }
   if starts_forecast(words, at) { return true }
@@ -127,9 +128,8 @@ fn is_forecast_code(words: [[u8]], at: Size) -> Bool {
 // After an =, a header is known by its shape alone. Says whether the group at `at` is the code of
 // such a header, or could be a garbled one.
 fn could_lead_header(words: [[u8]], at: Size) -> Bool {
-  claim if words.get(at) is some(code) and not is_label_spec(code) {
-    result == could_lead_header_spec(words, at)
-  }
+  proved require at >= words.size or not is_label_spec(words[at])
+  claim result == could_lead_header_spec(words, at)
 
   code = words.get(at) else return false
 
@@ -140,6 +140,10 @@ fn could_lead_header(words: [[u8]], at: Size) -> Bool {
 
   end = find_header_end(words, at) else return false
   Layout { station_at, issue_start, issue_end, .. } = lay_out(words[..end]) else return false
+  prove if station_at == at {
+    are_labels_and_time(words, at + 1, issue_start, issue_end, end, none)
+  }
+
   has_sound_time = words[issue_start..issue_end] is [issued] and is_sound_time(issued)
   station_at == at and (is_code(code) or has_sound_time)
 }
@@ -152,7 +156,16 @@ fn find_header_end(words: [[u8]], code_at: Size) -> Size? {
     code_at < end
       and is_period_or_nil_spec(words, end)
       and words[end - 1] != "="
+      and every at in code_at + 1..end { not looks_like_period_spec(words[at]) }
       and no_header_starts_in(words, code_at + 1, end)
+  }
+
+  // With no stray word in the way, the end is always found.
+  claim every end in code_at + 1..words.size {
+    if is_period_or_nil_spec(words, end)
+        and every at in code_at + 1..end { is_label_or_time(words[at]) } {
+      result == end
+    }
   }
 
   at = labels_and_times_end(words, code_at + 1)
