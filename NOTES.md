@@ -40,8 +40,9 @@ Lower case is accepted, and control characters count as spaces.
 
 ### Markers and notes
 - A section whose marker or time is garbled, or that lies wholly outside the valid period, is left
-  out, and all its groups are reported. The conditions before it carry on. A section's own period
-  may be over 36 hours long.
+  out, and all its groups are reported. The conditions before it carry on. A day number that fits
+  no date in README.md's range counts as garbled, and isn't guessed at. A section's own period may be
+  over 36 hours long.
 - These count as garbled markers:
   - a period with no keyword, or with something run into its start;
   - TEMPO, INTER, BECMG, PROB30 or PROB40 with anything in place of one character, or just the first

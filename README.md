@@ -1,25 +1,61 @@
 # taf
-A library for C programs that decodes a TAF, the coded forecast for an airport. Pass it one bulletin
-and the date that it arrived. It returns each hour's prevailing and possible conditions and any high
-or low, a summary in plain English, and the position of every group that it didn't understand.
-It can also [follow a feed](#follow-a-feed) of bulletins, with many airports and their amendments.
+This library decodes a TAF, the terse coded forecast for an airport, so that a C program can compare
+it with other forecasts hour by hour. You pass it one bulletin and the date that the bulletin arrived.
+It returns each hour's prevailing and possible conditions and any high or low, a summary in plain
+English, and the position of every group that it didn't understand. A *group* is one word of a
+bulletin, and one that's in that list is *unread*, or *reported*.
+
+It reads wind, visibility, weather and cloud groups, CAVOK and NSW, and highs and lows such as
+TX12/0814Z and TNM01/0806Z. It tells lasting changes, which are 'from' (FM) and 'becoming' (BECMG)
+sections, from temporary ones, which are TEMPO, INTER and PROB sections. It can also
+[follow a feed](#follow-a-feed) of bulletins, with many airports and their amendments.
+
+Much of what it does is [proved](#whats-proved), and the rest is [only tested](#whats-only-tested).
+A damaged bulletin can still mislead it, so read its [limits](#limits) before you rely on it.
 
 ## Try it
+You need `stet` and a C compiler. Run these commands in this folder. The first proves, tests and
+builds the library, which takes a minute or two.
 ```sh
 stet release taf.stet --lib c -o out
 cc -O2 -iquote out hosts/c/show_taf.c out/taf_rt.c out/taf_try.c out/libtaf.a -pthread -o out/show_taf
 out/show_taf 2027-01-31 < hosts/c/sample.txt
 ```
-That decodes this bulletin, and prints [sample.expected](hosts/c/sample.expected).
+The last command decodes this bulletin, as if it had arrived on 31 January 2027:
 ```text
 TAF EGLL 312000Z 3121/0103 24010KT 9999 SCT030
   TEMPO 3121/3123 4000 SHRA
   BECMG 3123/0101 VRB02KT
   FM010200 00000KT 0400 FG VV001 WS020/27040KT TNM01/0102Z=
 ```
+It prints the summary, the hours and the one group that it couldn't read, which is wind shear:
+```text
+Forecast for EGLL, between 21:00 on 31 January and 03:00 on 1 February (UTC).
+From 21:00 on 31 January: wind from the southwest at 10 knots; visibility over 10 km; scattered clouds at 3,000 feet.
+At times between 21:00 and 23:00 on 31 January: visibility 4 km; showers of rain.
+Changing between 23:00 on 31 January and 01:00 on 1 February to: variable wind at 2 knots.
+From 02:00 on 1 February: calm; visibility 400 m; fog; sky obscured above 100 feet.
+Low of -1 C at 02:00 on 1 February.
+This leaves out 1 group that couldn't be read.
+
+Jan 31 21:00  wind from the southwest at 10 knots; visibility over 10 km; scattered clouds at 3,000 feet
+    at times  wind from the southwest at 10 knots; visibility 4 km; showers of rain; scattered clouds at 3,000 feet
+Jan 31 22:00  wind from the southwest at 10 knots; visibility over 10 km; scattered clouds at 3,000 feet
+    at times  wind from the southwest at 10 knots; visibility 4 km; showers of rain; scattered clouds at 3,000 feet
+Jan 31 23:00  wind from the southwest at 10 knots; visibility over 10 km; scattered clouds at 3,000 feet
+    becoming  variable wind at 2 knots; visibility over 10 km; scattered clouds at 3,000 feet
+Feb 01 00:00  wind from the southwest at 10 knots; visibility over 10 km; scattered clouds at 3,000 feet
+    becoming  variable wind at 2 knots; visibility over 10 km; scattered clouds at 3,000 feet
+Feb 01 01:00  variable wind at 2 knots; visibility over 10 km; scattered clouds at 3,000 feet
+Feb 01 02:00  calm; visibility 400 m; fog; sky obscured above 100 feet
+         low  -1 C
+
+Unread at byte 134 (unknown): WS020/27040KT
+```
 
 ## Call it
-Compile this in place of show_taf.c. The generated out/taf.h explains every field.
+Save this program, and compile it as above in place of show_taf.c. The generated out/taf.h explains
+every field.
 ```c
 #include <stdio.h>
 #include <string.h>
@@ -55,18 +91,10 @@ int main(void) {
 - An hour's `high` and `low` are degrees Celsius. Most hours have neither, so test `is_some`.
 - Text has no zero byte after it. `taf_describe` puts one hour's conditions into words.
 - The library keeps no state, so threads can decode at the same time, each with its own heap.
-- A real bulletin takes about 10 microseconds. The result has an entry for each hour of each
-  temporary section, so a hostile 64 KB bulletin can ask for about 110 MB. Keep the heap's `limit`.
+- A bulletin gives a *problem* in place of a forecast if its header can't be read, or if it says NIL
+  (none was issued) or CNL (it's canceled).
 
-It reads wind, visibility, weather and cloud groups, CAVOK and NSW, highs and lows such as
-TX12/0814Z and TNM01/0806Z, and FM, BECMG, TEMPO, INTER and PROB sections. Anything else is reported
-as unread, including wind shear and remarks. So is a temperature outside the valid period or at its
-very end, since the timeline has no hour for it.
-Four digits are unread too where they may be a pressure, a time or part of a wind: after an unknown
-word, as in QFE 0998; after an AMD or COR that ends the header, as in COR 1830; and before the rest
-of a wind, as in 1801 5KT. So a real visibility is sometimes lost, as in XYZ 4000, COR 9999 or
-3000 15KT, though it's always reported.
-[NOTES.md](NOTES.md) has the choices that it makes where a bulletin is unclear.
+[NOTES.md](NOTES.md) has the choices that the library makes where a bulletin is unclear.
 
 ## Follow a feed
 `taf_decode` reads only a bulletin's first forecast. `taf_decode_feed` takes a list of bulletins,
@@ -85,19 +113,6 @@ Of the forecasts and cancellations that cover an hour:
 2. If all were issued later than that, the one issued first holds it.
 3. Where issue times tie, a corrected one beats one that isn't, then an amended one beats one that
    isn't, and then the later entry wins.
-
-It has these limits:
-- One with no readable issue time counts as issued at the start of its valid period. So it may hold
-  hours that had begun before it really came out.
-- An hour has no temperature from a forecast that doesn't hold it. Those are in the entries' hours.
-- NIL and the other problems hold no hours, so a refused amendment leaves the older forecast
-  standing. Look at the entries' problems.
-- A later forecast is found only if it starts in one of the ways that NOTES.md lists. One with no
-  TAF, no time in Z and no wind, such as `EGLL 0718/0722 CAVOK`, has to come straight after an =. So
-  does one with no TAF and a garbled code, which also needs a sound issue time with its Z. Otherwise
-  it stays in the entry before it, and if that's a problem, nothing tells of it.
-- After an early =, a word that's like a code and has a period after it starts an entry, as in
-  `= SHRA 0719/0721`, unless it's known as a marker or as the start of a note or remark.
 
 [show_feed.c](hosts/c/show_feed.c) is a caller. Build the library as above, and give it a date before
 each file:
@@ -138,22 +153,18 @@ evening.txt: Problem at byte 0: no forecast was issued for EGLC
 amendments.txt: Problem at byte 58: the forecast for EGKK is canceled
 evening.txt: Unread at byte 141 (unknown): XYZ
 ```
-Time and memory grow about in step with the input. 20,000 four-hour forecasts take about 0.1 seconds
-and 70 to 100 MB, and a million take 5 to 10 seconds and 3.5 to 5 GB. A 30-hour forecast takes about
-20 KB. An airport has its own copy of each hour, so a hostile 64 KB bulletin can ask for twice what
-it does from `taf_decode`. A daemon should set the heap's `limit` to suit its feed.
 
 ## What's proved
 These hold for any bytes and any arrival date. The claims are on `decode` and `decode_feed` in
 taf.stet, and their terms are in the files named *_rules.stet and in src/groups.stet.
 
-A *group* is one word of a bulletin. It's *reported* if it's in the list of unread groups. A *marker*
-is what opens a section, such as `FM072000` or `PROB30 TEMPO 0719/0721`, and PROB30 is its *odds*.
-The rules share two limits:
-- Those about times, groups, conditions and temperatures are for a bulletin that gives a forecast.
-  One that gives a problem reports no groups.
-- Markers, notes, remarks and the next forecast are known by the shapes that NOTES.md lists. The
-  proofs don't show that those guesses are right. See [where they go wrong](#what-can-go-wrong).
+A *marker* is what opens a section, such as `FM072000` or `PROB30 TEMPO 0719/0721`, and PROB30 is its
+*odds*. A *label* is TAF, AMD, COR or RTD. A *slip* is one byte that's lost, changed or added. A
+*note* is free text to the end of a section, and a *remark* is free text to the end of the forecast.
+
+The rules about times, groups, conditions and temperatures are for a bulletin that gives a forecast.
+Markers, notes, remarks and the next forecast are known by the shapes that NOTES.md lists, and the
+proofs don't show that those guesses are right.
 
 **The call**
 - Decoding a bulletin or a feed ends, and never panics. It can still run out of memory.
@@ -180,7 +191,7 @@ The rules share two limits:
   marker gives, in the bulletin's order.
 - Up to the first =, remark or next forecast, a well-formed marker opens a section if its period
   touches the valid period. An FM's time has to be inside the valid period. The exception is a marker
-  with stray odds before it or a stray period after it.
+  with extra odds before it or an extra period after it.
 - A TEMPO or INTER that comes straight after odds, even garbled ones, never opens a section without
   them.
 - A section says all that its unreported groups do, apart from temperatures, and nothing else.
@@ -258,7 +269,7 @@ too. Reading them is only tested, apart from what's said above.
   a slip in both a marker's keyword and its time, in RMK, and in a header's times.
 - That no wind, visibility, weather or cloud group is taken for a marker, a note or a remark.
 - That a feed's bulletins are cut nowhere else, so that a heading stays with the first forecast and
-  no forecast is cut in two, even at an English word or a stray one; and where a header such as
+  no forecast is cut in two, even at an English word or a stray word; and where a header such as
   KBLV TAF 0718/0824 CNL starts. Tests also try slips all through a NIL, canceled or refused
   forecast, and check the sound one after it.
 - A feed's time and memory, from C, with 20,000 forecasts spread over bulletins, airports and years.
@@ -270,29 +281,99 @@ the ends of months. So are a feed's airports, and those feeds are tried with the
 reordered.
 The sample bulletins were written by hand, and not taken from a live feed.
 
-## What can go wrong
-Some damage can't be seen. A slip that turns one real group into another is read as written. If a
-marker's period is garbled and its keyword has two slips, or a 'from' section has a slip in both and
-no wind, the groups after it may join the section before. A remark is read as more of the forecast
-if it starts with no word that NOTES.md lists, and so is a marker after RM, RK, RAK or RMA. If an
-early = has no sound marker after it, the groups there are reported, but the summary has no warning.
+## Limits
+The summary gives two warnings. One counts the forecast's groups that couldn't be read, and the other
+says that a section may follow an early =. The count leaves out headings, remarks and whatever comes
+after the end, so look at the unread groups too.
 
-RMK with two slips starts no remark, so its text is read as more of the forecast. RISK costs the
-rest of its section, even groups that were meant to prevail. A wind that's split and has also lost a
-digit, as in `1801 KT`, still gives a visibility.
+### Limits that give no warning in the summary
+**Damage that looks sound**
+- A slip that turns one real group into another is read as written.
+- A bulletin that's cut short looks whole, since nothing says that its = is missing. In a feed, the
+  fragment `TAF AMD EGLL 071830Z 0718/0722` takes the last three hours from the forecast before it,
+  and says "no details" of them.
+- An impossible issue time is believed. If `TAF AMD EGLL 171830Z 0718/0722` arrives on the 7th, it
+  counts as issued ten days later, so it takes no hour from the forecast that it amends.
 
-A word of four letters can be taken for the next airport, as in `UNTL 071900Z` or
-`BEMC 0719/0721 27020KT`. The rest of the forecast is then left out, with no warning in the summary.
-Only TILL, THRU, FROM, NEXT, LAST and RISK are known to be English, and a TAF before one still
-starts a forecast, as in `RMK NEXT TAF FROM 0806/0818`.
-The reverse happens too: if a next forecast isn't recognized and has no = before it, its sections
-and temperatures go to the airport before it. [REVIEWS.md](REVIEWS.md) has examples.
+**A forecast that ends too soon**
+- Sound sections and temperatures after a remark are reported as part of it, as in
+  `RMK TEST FM072000 30030KT`. That also happens when a slip turns CLR into COR, which starts a remark.
+- The groups after an early = are reported and left out, as in `= TX12/0719Z`. The summary only warns
+  of that if a sound marker is among them.
+- A word of four letters can be taken for the next airport, as in `UNTL 071900Z` or
+  `BEMC 0719/0721 27020KT`, and the rest of the forecast is then left out. Only TILL, THRU, FROM,
+  NEXT, LAST and RISK are known to be English.
 
-After TAF and its code, a header may have one stray word, which is AUTO or a label with one letter
-or digit added, such as CORR. A real code is a stray word there too, so `TAF LTAC LTAF 071700Z
-0718/0722` is LTAC's, with LTAF reported. With a second issue time, or a TAF of its own, LTAF keeps
-its forecast. In any other header, the last word that's like a code is the airport, with no warning,
-as in `KBLV TAFF 0718/0722` or `TAF EGLL 071700Z FROM 0718/0722`.
+**A wrong airport, or a missing one**
+- A feed gives such a word an entry, and may list it as an airport. That happens in a remark too, as
+  in `RMK WIND 0719/0721 27030KT`, and even to an English word after TAF, as in
+  `RMK NEXT TAF FROM 0806/0818`.
+- After an early =, a word that's like a code and has a period after it starts an entry, as in
+  `= SHRA 0719/0721`, unless it's known as a marker, as English or as the start of a note or remark.
+- A later heading whose time has a Z, as in `FTUK32 EGGY 071700Z`, gives an entry whose problem is
+  "no valid period".
+- The last word of a header that's like a code is its airport, as in `KBLV TAFF 0718/0722` or
+  `TAF EGLL 071700Z FROM 0718/0722`. The exception is a stray word such as AUTO or CORR, as NOTES.md
+  defines it. A code with a TAF of its own is never one, so `TAF KBLV TAF AUTO 0718/0722` is AUTO's.
+- `taf_decode` reads only a bulletin's first forecast, and reports the groups of the others. If the
+  first gives a problem, no groups are reported at all.
+- A feed finds a later forecast only if it starts in one of the ways that NOTES.md lists. One with no
+  TAF, no time in Z and no wind, such as `EGLL 0718/0722 CAVOK`, has to come straight after an =. So
+  does one with no TAF and a garbled code, which also needs a sound issue time with its Z. Otherwise
+  it stays in the entry before it, and if that's a problem, nothing tells of it.
 
-`taf_describe` and `taf_explain` check their arguments on each call, and abort on a malformed one.
-What `taf_decode` returned is always well formed.
+**An amendment that doesn't count in full**
+- An AMD that heads several airports counts only for the first. So in `TAF AMD EGKK …= EGLL …=`,
+  EGLL's amendment loses to a later entry that has the same issue time and isn't amended.
+- A forecast or cancellation with no issue time counts as issued at the start of its valid period. So
+  it may hold hours that had begun before it really came out, or lose those that it amends.
+- NIL and the other problems, apart from a cancellation, hold no hours. So a refused amendment leaves
+  the older forecast standing. Look at the entries' problems.
+- An airport's hour has no temperature from a forecast that doesn't hold it, even if the amendment
+  that holds it gives none. Each entry's own hours still have its temperatures.
+
+### Limits that the summary counts as unread groups
+In these cases, something is left out:
+- Any other kind of group than those listed at the top is unread, such as wind shear. So is a ninth
+  weather group or cloud layer in a section, where the TAF code allows three and four.
+- The older times without day numbers aren't read. FM1200 costs its section, and a valid period such
+  as 311824 gives a problem.
+- A 'from' section that starts before the valid period is left out, so the opening conditions prevail
+  though it would have replaced them.
+- A note costs the rest of its section, even a temperature, or groups after RISK that were meant to
+  prevail. So does a volcanic ash layer such as VA000200, which is taken for a garbled marker.
+- A temperature outside the valid period, or at its very end as with TX12/0824Z in 0718/0824, is left
+  out, since the timeline has no hour for it.
+- Four digits are reported as unknown where they may be a pressure, a time or part of a wind, and the
+  rest of their section is read as usual. So a real visibility can be lost in three places:
+  - straight after an unknown group of only letters, in `XYZ 4000` as in `QFE 0998`;
+  - straight after an AMD or COR that ends the header, in `COR 9999` as in `COR 1830`;
+  - before an unreadable group that it would make a wind with, in `3000 15KT` as in `1801 5KT`.
+
+In these cases, the answer is wrong, and the count is the only sign of it:
+- A passing storm can prevail to the end. In `TEMPO FM071900 4000 TSRA`, only the TEMPO is unread,
+  and the rest is a 'from' section.
+- A section's groups may join the section before if its period is garbled and its keyword has two
+  slips, as in `TMEPO 0719-0721 +TSRA`. So may those of a 'from' section that has no wind, and a slip
+  in both its FM and its time.
+- A remark is read as more of the forecast if it starts with no word that NOTES.md lists, or its RMK
+  has two slips. So `2000FT WIND 27020KT BECMG 0719/0720 23045KT` gives a surface wind of 45 knots. A
+  marker after RM, RK, RAK or RMA is read too.
+- A wind that's split and has also lost a digit, as in `1801 KT`, gives a visibility.
+- If a next forecast isn't recognized, as in `EGK 071700Z 0718/0722`, and has no = before it, its
+  sections and temperatures go to the airport before it.
+- A real code can be taken for a stray word, so `TAF LTAC LTAF 071700Z 0718/0722` is LTAC's. With a
+  second issue time, or a TAF of its own, LTAF keeps its forecast.
+- A garbled issue time, such as `07193OZ`, counts as none, so its amendment may be ignored.
+- A cancellation that doesn't say CNL is a forecast. So `TAF AMD EGLL 071830Z 0718/0722 CNCL=` holds
+  its hours with "no details", and they aren't marked as canceled. `FCST CNCLD` does the same.
+
+### Time, memory and arguments
+- A real bulletin takes about 10 microseconds. A result has a possibility for each hour of each
+  temporary section, so a hostile 64 KB bulletin can ask for about 110 MB. Keep the heap's `limit`.
+- A feed's time and memory grow about in step with its input. 20,000 four-hour forecasts take about
+  0.1 seconds and 70 to 100 MB, and a million take 5 to 10 seconds and 3.5 to 5 GB. A 30-hour forecast
+  takes about 20 KB. An airport has its own copy of each hour, so a hostile bulletin can ask for twice
+  what it does from `taf_decode`. A daemon should set the heap's `limit` to suit its feed.
+- `taf_describe` and `taf_explain` check their arguments on each call, and abort on a malformed one.
+  What `taf_decode` returned is always well formed.
